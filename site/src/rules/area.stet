@@ -1,0 +1,40 @@
+// One piece of the site, with the mix of species that's wanted on it.
+import ./species { Ground, Species }
+
+pub type SquareMetres = Int
+  where 1 <= it <= 10_000_000, "Enter a whole number from 1 to 10,000,000."
+
+pub type Metres = Decimal(2)
+pub type Spacing = Metres where 0.2 <= it <= 10, "Enter a spacing from 0.2 to 10 metres."
+pub type Percent = Int where 0 <= it <= 100, "Enter a whole number from 0 to 100."
+pub type Parts = Int where 0 <= it <= 100, "Enter a whole number from 0 to 100."
+
+pub data Area {
+  key id: Int,
+  name: Text,
+  ground: Ground,
+  square_metres: SquareMetres,
+  spacing: Spacing,
+  // How many of a season's plants are expected to die before the next.
+  loss_percent: Percent = 0,
+  has_guards: Bool = false,
+  has_mulch: Bool = false,
+  // Whether there's already cover, such as old scrub, so that no species has to wait.
+  is_sheltered: Bool = false,
+  // The parts wanted of each species, by its id. They needn't add up to 100. A species stays here
+  // when it stops suiting the ground, so that its share comes back if that's changed again.
+  mix: Map<Int, Parts> = Map(),
+}
+
+const square_centimetres_in_a_metre = 10_000
+
+// How many plants fit, when each has a square whose side is the spacing.
+pub fn Area.spots(self) -> Int {
+  spec each = @spacing.units * @spacing.units
+  claim result >= 0 and result * each <= @square_metres * 10_000 < (result + 1) * each
+
+  centimetres = @spacing.units
+  @square_metres * square_centimetres_in_a_metre / (centimetres * centimetres)
+}
+
+pub fn Area.parts_of(self, species: Species) -> Parts { @mix.get(species.id) else 0 }

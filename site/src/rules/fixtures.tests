@@ -1,0 +1,63 @@
+// A small site whose figures can be worked out by hand.
+import ./area { Area, Parts }
+import ./species { Species }
+
+pub const sedge = Species {
+  id: 1,
+  name: "Sedge",
+  form: :sedge,
+  grounds: [:wet],
+  needs_guard: false,
+  tray_size: 40,
+  price: 2.00,
+}
+
+pub const manuka = Species {
+  id: 2,
+  name: "Mānuka",
+  grounds: [:wet, :dry, :exposed],
+  tray_size: 24,
+  price: 3.00,
+}
+
+pub const mahoe = Species {
+  id: 3,
+  name: "Māhoe",
+  form: :tree,
+  grounds: [:dry],
+  earliest_year: :second,
+  tray_size: 12,
+  price: 5.00,
+}
+
+pub const three_species: List<Species> = [sedge, manuka, mahoe]
+
+pub fn mix(parts: [(Species, Parts)]) -> Map<Int, Parts> { Map.of(parts, it => (it.0.id, it.1)) }
+
+// It has 100 spots, for 67 sedges and 33 mānuka.
+pub fn edge() -> Area {
+  Area {
+    id: 1,
+    name: "Edge",
+    ground: :wet,
+    square_metres: 100,
+    spacing: 1,
+    loss_percent: 10,
+    mix: mix([(sedge, 2), (manuka, 1)]),
+  }
+}
+
+// It has 88 spots, for 62 mānuka and 26 māhoe.
+pub fn bank() -> Area {
+  Area {
+    id: 2,
+    name: "Bank",
+    ground: :dry,
+    square_metres: 200,
+    spacing: 1.5,
+    loss_percent: 20,
+    has_guards: true,
+    has_mulch: true,
+    mix: mix([(manuka, 70), (mahoe, 30)]),
+  }
+}

@@ -1,0 +1,95 @@
+// Fills an area's spots with species, and says in which year each plant goes in.
+import ./area { Area, Percent }
+import ./shares { apportion }
+import ./species { Species, Year }
+
+// The spots that one species has in one area.
+pub data Allocation { species: Species, spots: Int, year: Year, loss_percent: Percent }
+  where spots >= 0
+
+// The plants that go into spots which haven't been planted before.
+pub fn Allocation.new_plants(self, year: Year) -> Int {
+  if year == @year { @spots } else { 0 }
+}
+
+// The plants that take the place of those lost since the year before. Replacements die at the same
+// rate as any other plant, and one that gets through its first year is taken to be established.
+pub fn Allocation.replacements(self, year: Year) -> Int {
+  claim 0 <= result <= @spots
+  claim if year.number <= @year.number { result == 0 }
+
+  lost_in_first = losses(@new_plants(:first), @loss_percent)
+  match year {
+    :first => 0
+    :second => lost_in_first
+    :third => losses(@new_plants(:second) + lost_in_first, @loss_percent)
+  }
+}
+
+pub fn Allocation.plants(self, year: Year) -> Int {
+  claim 0 <= result <= @spots
+  claim if year.number < @year.number { result == 0 }
+  claim if year == @year { result == @spots }
+
+  @new_plants(year) + @replacements(year)
+}
+
+// Part of a plant counts as a whole one, so that the order is never short.
+fn losses(planted: Int, percent: Percent) -> Int {
+  require planted >= 0
+  claim 0 <= result <= planted
+  claim (result - 1) * 100 < planted * percent <= result * 100
+
+  (planted * percent).ceil_div(100)
+}
+
+// An area with every spot filled. Only `plant` can make one.
+pub type Planting { pub readonly area: Area, pub readonly allocations: List<Allocation> }
+  // The species' counts add up exactly to the area's spots.
+  claim @allocations.sum(it => it.spots) == @area.spots()
+  // No species is on ground that it isn't marked as suiting.
+  claim every it in @allocations { it.species.grounds.has(@area.ground) }
+  // No species goes into open ground before its earliest year.
+  claim every it in @allocations {
+    it.year == if @area.is_sheltered { Year.first } else { it.species.earliest_year }
+  }
+
+// Shares an area's spots among the species in its mix that suit its ground. Returns none if there
+// are no such species, since the spots can't then be filled.
+pub fn plant(area: Area, catalogue: [Species]) -> Planting? {
+  claim (result is none)
+    == not catalogue.any(it => area.parts_of(it) > 0 and it.grounds.has(area.ground))
+  claim if result is some(planting) {
+    planting.area == area and every it in planting.allocations { catalogue.has(it.species) }
+  }
+
+  chosen = catalogue.filter(it => area.parts_of(it) > 0 and it.suits(area.ground))
+  if chosen.is_empty() { return none }
+  counts = apportion(area.spots(), chosen.map(it => Int(area.parts_of(it))))
+  var allocations = List<Allocation>()
+  for at, species in chosen {
+    year = if area.is_sheltered { Year.first } else { species.earliest_year }
+    allocations.push(Allocation {
+      species,
+      spots: counts[at],
+      year,
+      loss_percent: area.loss_percent,
+    })
+  }
+
+  Planting { area, allocations }
+}
+
+pub fn Planting.plants(self, year: Year) -> Int { @allocations.sum(it => it.plants(year)) }
+
+// The spots that are left open in the first year, for species that need shelter.
+pub fn Planting.waiting_spots(self) -> Int {
+  @allocations.sum(it => it.spots - it.new_plants(:first))
+}
+
+// The first year's plants that will grow tall enough to shelter later ones.
+pub fn Planting.nurse_plants(self) -> Int {
+  @allocations.sum(it => if it.species.form.gives_shelter { it.new_plants(:first) } else { 0 })
+}
+
+pub fn Planting.is_short_of_shelter(self) -> Bool { @nurse_plants() < @waiting_spots() }

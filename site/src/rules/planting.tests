@@ -1,0 +1,48 @@
+import ./fixtures { bank, edge, mahoe, manuka, mix, sedge, three_species }
+
+fn planted(area: Area) -> Planting {
+  plant(area, three_species) else panic("the area has a species that suits it")
+}
+
+fn counts(area: Area) -> List<Text> {
+  planted(area).allocations.map(it => "{it.spots} {it.species.name}")
+}
+
+fn by_year(allocation: Allocation) -> List<Int> { Year.all.map(year => allocation.plants(year)) }
+
+expect counts(edge()) == ["67 Sedge", "33 Mānuka"]
+expect counts(bank()) == ["62 Mānuka", "26 Māhoe"]
+
+test "spots are counted exactly, where floating point would lose one" {
+  expect Area { ..edge(), square_metres: 121, spacing: 1.1 }.spots() == 100
+  expect Area { ..edge(), square_metres: 3, spacing: 2 }.spots() == 0
+}
+
+test "an unsuited species' share goes to the others" {
+  area = Area { ..bank(), mix: mix([(sedge, 100), (manuka, 1), (mahoe, 1)]) }
+  expect counts(area) == ["44 Mānuka", "44 Māhoe"]
+}
+
+test "an area can't be planted without a species that's wanted and suits it" {
+  expect plant(Area { ..bank(), mix: mix([(sedge, 5), (manuka, 0)]) }, three_species) is none
+  expect plant(bank(), []) is none
+}
+
+test "losses are replaced a year later, and so are the replacements' losses" {
+  expect planted(bank()).allocations.map(by_year) == [[62, 13, 3], [0, 26, 6]]
+}
+
+test "nothing waits in an area that's already sheltered" {
+  expect by_year(planted(Area { ..bank(), is_sheltered: true }).allocations[1]) == [26, 6, 2]
+}
+
+test "a species planted in the third year has no replacements within the plan" {
+  expect by_year(Allocation { species: mahoe, spots: 9, year: :third, loss_percent: 50 })
+    == [0, 0, 9]
+}
+
+test "shelter is short when fewer plants give it than wait for it" {
+  expect not planted(Area { ..bank(), mix: mix([(manuka, 1), (mahoe, 1)]) }).is_short_of_shelter()
+  expect planted(Area { ..bank(), mix: mix([(manuka, 4), (mahoe, 5)]) }).is_short_of_shelter()
+  expect planted(edge()).nurse_plants() == 33
+}
