@@ -54,13 +54,17 @@ pub type Planting { pub readonly area: Area, pub readonly allocations: List<Allo
     it.year == if @area.is_sheltered { Year.first } else { it.species.earliest_year }
   }
 
+pub spec fn can_be_filled(area: Area, catalogue: [Species]) -> Bool {
+  catalogue.any(it => area.parts_of(it) > 0 and it.grounds.has(area.ground))
+}
+
 // Shares an area's spots among the species in its mix that suit its ground. Returns none if there
 // are no such species, since the spots can't then be filled.
 pub fn plant(area: Area, catalogue: [Species]) -> Planting? {
-  claim (result is none)
-    == not catalogue.any(it => area.parts_of(it) > 0 and it.grounds.has(area.ground))
+  claim (result is not none) == can_be_filled(area, catalogue)
   claim if result is some(planting) {
-    planting.area == area and every it in planting.allocations { catalogue.has(it.species) }
+    identical(planting.area, area)
+      and every it in planting.allocations { catalogue.has(it.species) }
   }
 
   chosen = catalogue.filter(it => area.parts_of(it) > 0 and it.suits(area.ground))
@@ -81,6 +85,10 @@ pub fn plant(area: Area, catalogue: [Species]) -> Planting? {
 }
 
 pub fn Planting.plants(self, year: Year) -> Int { @allocations.sum(it => it.plants(year)) }
+
+pub fn Planting.plants_of(self, species_id: Int, year: Year) -> Int {
+  @allocations.sum(it => if it.species.id == species_id { it.plants(year) } else { 0 })
+}
 
 // The spots that are left open in the first year, for species that need shelter.
 pub fn Planting.waiting_spots(self) -> Int {

@@ -1,0 +1,65 @@
+// Rounds one species' needs up to whole nursery trays, and accounts for what's left over.
+import ./species { Species, TraySize, Year }
+
+// One species' trays in one year, and what becomes of their plants.
+pub type Batch {
+  pub readonly tray_size: TraySize,
+  pub readonly trays: Int,
+  pub readonly ordered: Int,
+  // The plants that were held over from the year before.
+  pub readonly in_hand: Int,
+  // The plants that go into the ground this year.
+  pub readonly assigned: Int,
+  // The plants that are kept for a later year, which needs them.
+  pub readonly held_over: Int,
+  pub readonly spare: Int,
+}
+  claim @trays >= 0 and @in_hand >= 0 and @assigned >= 0 and @held_over >= 0 and @spare >= 0
+  claim @ordered == @trays * @tray_size
+  claim @in_hand + @ordered == @assigned + @held_over + @spare
+  // One tray fewer wouldn't have been enough.
+  claim @trays == 0 or @in_hand + (@trays - 1) * @tray_size < @assigned
+
+fn Batch.new(tray_size: TraySize, in_hand: Int, assigned: Int, most_to_hold: Int) -> Batch {
+  require in_hand >= 0 and assigned >= 0 and most_to_hold >= 0
+
+  trays = max(0, assigned - in_hand).ceil_div(tray_size)
+  ordered = trays * tray_size
+  left_over = in_hand + ordered - assigned
+  held_over = min(left_over, most_to_hold)
+  Batch { tray_size, trays, ordered, in_hand, assigned, held_over, spare: left_over - held_over }
+}
+
+// One species' trays over the three years.
+pub type Purchase { pub readonly species: Species, first: Batch, second: Batch, third: Batch }
+  // What's held over is in hand the next year, and nothing is still held at the end.
+  claim @first.in_hand == 0 and @third.held_over == 0
+  claim @second.in_hand == @first.held_over and @third.in_hand == @second.held_over
+  claim every batch in [@first, @second, @third] { batch.tray_size == @species.tray_size }
+
+pub fn Purchase.batch(self, year: Year) -> Batch {
+  match year {
+    :first => @first
+    :second => @second
+    :third => @third
+  }
+}
+
+// Buys for the plants that are needed in each of the three years.
+pub fn buy(species: Species, needs: (Int, Int, Int), holds_leftovers: Bool) -> Purchase {
+  require needs.0 >= 0 and needs.1 >= 0 and needs.2 >= 0
+  claim result.species == species
+  claim (result.first.assigned, result.second.assigned, result.third.assigned) == needs
+
+  (after_first, after_second) = if holds_leftovers { (needs.1 + needs.2, needs.2) } else { (0, 0) }
+  first = Batch(species.tray_size, 0, needs.0, after_first)
+  second = Batch(species.tray_size, first.held_over, needs.1, after_second)
+  third = Batch(species.tray_size, second.held_over, needs.2, 0)
+  Purchase { species, first, second, third }
+}
+
+pub proof fn every_plant_is_assigned_or_spare(purchase: Purchase) {
+  spec batches = [purchase.batch(:first), purchase.batch(:second), purchase.batch(:third)]
+  claim batches.sum(it => it.ordered)
+    == batches.sum(it => it.assigned) + batches.sum(it => it.spare)
+}
