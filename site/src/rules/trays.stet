@@ -1,5 +1,5 @@
 // Rounds one species' needs up to whole nursery trays, and accounts for what's left over.
-import ./species { Species, TraySize, Year }
+import ./species { Nzd, Species, TraySize, Year }
 
 // One species' trays in one year, and what becomes of their plants.
 pub type Batch {
@@ -44,6 +44,8 @@ pub fn Purchase.batch(self, year: Year) -> Batch {
     :third => @third
   }
 }
+
+pub fn Purchase.cost(self, year: Year) -> Nzd { @species.price * @batch(year).ordered }
 
 // Buys for the plants that are needed in each of the three years.
 pub fn buy(species: Species, needs: (Int, Int, Int), holds_leftovers: Bool) -> Purchase {

@@ -1,0 +1,80 @@
+// Prices an order, year by year.
+import ./order { Order }
+import ./rates { Rates }
+import ./species { Nzd, Year }
+import ./supplies
+
+pub const gst_percent = 15
+
+// Mulch is sold by the tenth of a cubic metre.
+const litres_in_a_scoop = 100
+
+pub type CubicMetres = Decimal(1)
+
+// The money that one year takes.
+pub data Costs {
+  plants: Nzd,
+  guards: Nzd,
+  mulch: Nzd,
+  delivery: Nzd,
+  subtotal: Nzd,
+  contingency: Nzd,
+  gst: Nzd,
+  total: Nzd,
+}
+
+// The volunteers' time that one year takes. Its value is a gift, and is no part of the cost.
+pub data Work {
+  planting_hours: Int,
+  weeding_hours: Int,
+  hours: Int,
+  planting_days: Int,
+  value: Nzd,
+}
+
+pub fn guards(order: Order, year: Year) -> Int {
+  order.plantings.sum(it => supplies.guards(it, year))
+}
+
+pub fn mulch(order: Order, year: Year, rates: Rates) -> CubicMetres {
+  litres = order.plantings.sum(it => supplies.mulch_litres(it, year, rates))
+  CubicMetres.units(litres.ceil_div(litres_in_a_scoop))
+}
+
+pub fn costs(order: Order, year: Year, rates: Rates) -> Costs {
+  // The nursery charges for whole trays, so the spares are paid for too.
+  claim result.plants == order.purchases.sum(it => it.species.price * it.batch(year).ordered)
+  claim result.subtotal == result.plants + result.guards + result.mulch + result.delivery
+  claim result.total == result.subtotal + result.contingency + result.gst
+
+  plants = order.purchases.sum(it => it.cost(year))
+  guard_cost = rates.guard_price * guards(order, year)
+  mulch_cost =
+    (rates.mulch_price_per_cubic_metre * mulch(order, year, rates).units).div(10, :half_up)
+  delivery: Nzd = if order.trays(year) > 0 { rates.delivery_price } else { 0 }
+  subtotal = plants + guard_cost + mulch_cost + delivery
+  contingency = percent_of(subtotal, rates.contingency_percent)
+  gst = percent_of(subtotal + contingency, if rates.adds_gst { gst_percent } else { 0 })
+  total = subtotal + contingency + gst
+  Costs {
+    plants,
+    guards: guard_cost,
+    mulch: mulch_cost,
+    delivery,
+    subtotal,
+    contingency,
+    gst,
+    total,
+  }
+}
+
+fn percent_of(amount: Nzd, percent: Int) -> Nzd { (amount * percent).div(100, :half_up) }
+
+pub fn work(order: Order, year: Year, rates: Rates) -> Work {
+  planting_hours =
+    order.plantings.sum(it => supplies.planting_minutes(it, year, rates)).ceil_div(60)
+  weeding_hours = order.plantings.sum(it => supplies.weeding_minutes(it, year, rates)).ceil_div(60)
+  hours = planting_hours + weeding_hours
+  planting_days = planting_hours.ceil_div(rates.crew_size * rates.day_hours)
+  Work { planting_hours, weeding_hours, hours, planting_days, value: rates.hour_value * hours }
+}
