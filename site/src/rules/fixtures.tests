@@ -1,5 +1,6 @@
 // A small site whose figures can be worked out by hand.
 import ./area { Area, Parts }
+import ./plan { Plan }
 import ./species { Species }
 
 pub const sedge = Species {
@@ -60,4 +61,12 @@ pub fn bank() -> Area {
     has_mulch: true,
     mix: mix([(manuka, 70), (mahoe, 30)]),
   }
+}
+
+pub fn small_plan() -> Plan {
+  var plan = Plan("Small stream")
+  for species in three_species { plan.add_species(species) }
+  plan.add_area(edge())
+  plan.add_area(bank())
+  plan
 }

@@ -1,0 +1,74 @@
+// Everything that the coordinator enters. The order and its cost are worked out from this.
+import json { Json }
+import ./area { Area, Parts }
+import ./order { Order }
+import ./rates { Rates }
+import ./species { Species }
+
+// Plants are pooled by their species' id, so a file in which two share an id is refused.
+pub type Plan {
+  pub name: Text,
+  pub rates: Rates = Rates {},
+  // Whether a tray's leftovers are looked after until a later year needs them.
+  pub holds_leftovers: Bool = false,
+  pub readonly areas: List<Area>,
+  pub readonly catalogue: List<Species>,
+}
+  // allow(slow-guard): a site has tens of areas at most.
+  claim every i in 0..@areas.size {
+    every j in 0..i { @areas[i].id != @areas[j].id }
+  }
+  // allow(slow-guard): a nursery lists a few hundred species at most.
+  claim every i in 0..@catalogue.size {
+    every j in 0..i { @catalogue[i].id != @catalogue[j].id }
+  }
+
+pub Plan is Json
+
+pub fn Plan.new(name: Str) -> Plan { Plan { name, areas: [], catalogue: [] } }
+
+pub fn Plan.order(self) -> Order { Order(@areas, @catalogue, @holds_leftovers) }
+
+fn unused_id(ids: [Int]) -> Int {
+  claim every id in ids { id < result }
+
+  (ids.max() else 0) + 1
+}
+
+// Adds the area under a new id, and returns that.
+pub fn Plan.add_area(edit self, area: Area) -> ignorable Int {
+  id = unused_id(@areas.map(it => it.id))
+  @areas.push(Area { ..area, id })
+  id
+}
+
+// Replaces the area that has the same id, if it's still there.
+pub fn Plan.update_area(edit self, area: Area) {
+  at = @areas.find_where(it => it.id == area.id) else return
+  @areas[at] = area
+}
+
+pub fn Plan.remove_area(edit self, id: Int) {
+  at = @areas.find_where(it => it.id == id) else return
+  _ = @areas.remove(at)
+}
+
+// Adds the species under a new id, and returns that.
+pub fn Plan.add_species(edit self, species: Species) -> ignorable Int {
+  id = unused_id(@catalogue.map(it => it.id))
+  @catalogue.push(Species { ..species, id })
+  id
+}
+
+// Replaces the species that has the same id, if it's still there.
+pub fn Plan.update_species(edit self, species: Species) {
+  at = @catalogue.find_where(it => it.id == species.id) else return
+  @catalogue[at] = species
+}
+
+// The species leaves every mix too, since its id may be given to another.
+pub fn Plan.remove_species(edit self, id: Int) {
+  at = @catalogue.find_where(it => it.id == id) else return
+  _ = @catalogue.remove(at)
+  @areas = @areas.map(area => area.without(id))
+}
