@@ -1,0 +1,23 @@
+// What the page tests share.
+import json
+import test_tabs { BrowserTab, css, open_tab }
+import ./rules/fixtures
+import ./rules/plan { Plan }
+
+pub fn open_plan(plan: Plan) -> BrowserTab {
+  tab = open_tab("/")
+  tab.store(:local, "plan", json.encode(plan))
+  tab.reload()
+  tab
+}
+
+pub fn open_small_plan() -> BrowserTab { open_plan(fixtures.small_plan()) }
+
+// The cost, the plants and the hours at the top of the page.
+pub fn headline(tab: BrowserTab) -> List<Text> { tab.texts(css(".figures dt + dd")) }
+
+// The rows of the table inside the element with this id, with a bar between their cells.
+pub fn rows(tab: BrowserTab, id: Str) -> List<Text> {
+  width = tab.count(css("#{id} thead th"))
+  tab.texts(css("#{id} tbody tr > *")).chunks(width).map(cells => cells.join(" | "))
+}

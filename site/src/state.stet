@@ -1,0 +1,8 @@
+// The plan that's open, which is saved in the browser.
+import storage
+import ./rules/starters
+
+live store = storage.slot("plan", starters.example_plan())
+
+pub live plan = @store.value
+pub live order = @plan.order()

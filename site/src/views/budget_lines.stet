@@ -1,0 +1,81 @@
+// The lines of the funder's budget, as they're worded and figured.
+import fields
+import ../rules/budget
+import ../rules/order { Order }
+import ../rules/rates { Rates }
+import ../rules/species { Nzd, Year }
+import ./words { dollars }
+
+pub type Weight = item | sum | grand_total
+
+pub data Line { label: Text, first: Text, second: Text, third: Text, total: Text, weight: Weight }
+pub Line is fields.Fields
+
+// `figures` has one for each year, and then their total.
+fn line(label: Str, figures: [Text], weight: Weight) -> Line {
+  Line {
+    label,
+    first: figures[0],
+    second: figures[1],
+    third: figures[2],
+    total: figures[3],
+    weight,
+  }
+}
+
+fn money_line(label: Str, amounts: List<Nzd>, weight: Weight = :item) -> Line {
+  line(label, (amounts + [amounts.sum()]).map(dollars), weight)
+}
+
+fn count_line(label: Str, counts: List<Int>, weight: Weight = :item) -> Line {
+  line(label, (counts + [counts.sum()]).map(it => it.with_commas()), weight)
+}
+
+pub fn cost_lines(order: Order, rates: Rates) -> List<Line> {
+  years = Year.all.map(year => budget.costs(order, year, rates))
+  var lines: List<Line> = [
+    money_line("Plants, in whole trays", years.map(it => it.plants)),
+    money_line("Guards and stakes", years.map(it => it.guards)),
+    money_line("Mulch", years.map(it => it.mulch)),
+    money_line("Delivery", years.map(it => it.delivery)),
+    money_line("Subtotal", years.map(it => it.subtotal), weight: :sum),
+    money_line("Contingency at {rates.contingency_percent}%", years.map(it => it.contingency)),
+  ]
+  if rates.adds_gst {
+    lines.push(money_line("GST at {budget.gst_percent}%", years.map(it => it.gst)))
+  }
+
+  label = if rates.adds_gst { "Total, including GST" } else { "Total, excluding GST" }
+  lines.push(money_line(label, years.map(it => it.total), weight: :grand_total))
+  lines
+}
+
+pub fn quantity_lines(order: Order, rates: Rates) -> List<Line> {
+  allocations = order.plantings.flat_map(it => it.allocations)
+  mulch = Year.all.map(year => budget.mulch(order, year, rates))
+  [
+    count_line(
+      "Plants for new spots",
+      Year.all.map(year => allocations.sum(it => it.new_plants(year))),
+    ),
+    count_line(
+      "Replacements for losses",
+      Year.all.map(year => allocations.sum(it => it.replacements(year))),
+    ),
+    count_line("Spare plants", Year.all.map(year => order.spare(year))),
+    count_line("Plants ordered", Year.all.map(year => order.ordered(year)), weight: :sum),
+    count_line("Guards", Year.all.map(year => budget.guards(order, year))),
+    line("Mulch", (mulch + [mulch.sum()]).map(it => "{it} m³"), :item),
+  ]
+}
+
+pub fn work_lines(order: Order, rates: Rates) -> List<Line> {
+  years = Year.all.map(year => budget.work(order, year, rates))
+  [
+    count_line("Hours to plant, guard and mulch", years.map(it => it.planting_hours)),
+    count_line("Hours to weed", years.map(it => it.weeding_hours)),
+    count_line("Volunteer hours", years.map(it => it.hours), weight: :sum),
+    count_line("Planting days, for a crew of {rates.crew_size}", years.map(it => it.planting_days)),
+    money_line("Value in kind, at {dollars(rates.hour_value)} an hour", years.map(it => it.value)),
+  ]
+}

@@ -1,0 +1,6 @@
+/* The three tables' years line up with each other. */
+.lines :global(th:not(:first-child)) { width: 15%; }
+.lines :global(td:last-child) { font-weight: 600; }
+.lines, .assumptions { break-inside: avoid; }
+
+.assumptions ul { margin: 0.5rem 0 0; padding-left: 1.25rem; line-height: 1.7; }

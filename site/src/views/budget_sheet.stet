@@ -1,0 +1,65 @@
+// The three-year cost, as it goes to the funder.
+import icons { Icon }
+import extra/data_table
+import ../state
+import ./budget_lines { Line }
+
+pub view BudgetSheet() {
+  (order, rates) = (state.order, state.plan.rates)
+
+  <section class="sheet">
+    <header class="sheet-head">
+      <hgroup>
+        <h2>"Three-year budget"</h2>
+        <p>"In New Zealand dollars. Volunteers' time is given, and isn't part of the cost."</p>
+      </hgroup>
+      <button class="primary screen-only" on.click={Window.print()}>
+        <Icon name={icons.printer}/>"Print the budget"
+      </button>
+    </header>
+    <Lines id="costs" title="Cost" lines={budget_lines.cost_lines(order, rates)}/>
+    <Lines id="quantities" title="What it buys" lines={budget_lines.quantity_lines(order, rates)}/>
+    <Lines id="work" title="What volunteers give" lines={budget_lines.work_lines(order, rates)}/>
+    <Assumptions/>
+  </section>
+}
+
+view Lines(id: HtmlName, title: Str, lines: List<Line>) {
+  live columns = [
+    data_table.column("label", title, sortable: false),
+    data_table.column("first", "Year 1", sortable: false, numeric: true),
+    data_table.column("second", "Year 2", sortable: false, numeric: true),
+    data_table.column("third", "Year 3", sortable: false, numeric: true),
+    data_table.column("total", "Total", sortable: false, numeric: true),
+  ]
+  live table = data_table.table(lines, line => line.label, @columns)
+
+  <div id={id} class="lines">
+    <data_table.Table table={@table} label={title}>
+      view cell(line, field) {
+        <span class.sum={line.weight == :sum} class.grand-total={line.weight == :grand_total}>
+          {@table.cell_text(line, field)}
+        </span>
+      }
+    </data_table.Table>
+  </div>
+}
+
+view Assumptions() {
+  <section class="assumptions">
+    <h3>"What this assumes"</h3>
+    <ul>
+      for planting in state.order.plantings key planting.area.id {
+        area = planting.area
+        <li>
+          <b>{area.name}</b>
+          ": {area.square_metres.with_commas()} m² of {area.ground.name} ground, planted "
+          "{area.spacing} m apart, where {area.loss_percent}% of each year's plants are lost."
+        </li>
+      }
+      <li>
+        "Losses are replaced the next winter, in the same guards. Those after year 3 aren't costed."
+      </li>
+    </ul>
+  </section>
+}

@@ -1,0 +1,38 @@
+import test_tabs { css }
+import ../page_helpers { headline, open_small_plan, rows }
+
+with test_tabs
+
+test "the budget shows the figures that were worked out by hand" {
+  tab = open_small_plan()
+  expect headline(tab) == ["$1,882.27", "352", "60"]
+  expect tab.texts(css(".figures dd + dd")) == ["including GST", "in 14 trays", "3 planting days"]
+  expect tab.is_visible("188 planting spots on 300 m²")
+  expect rows(tab, "costs") == [
+    "Plants, in whole trays | $448.00 | $332.00 | $212.00 | $992.00",
+    "Guards and stakes | $99.20 | $41.60 | $0.00 | $140.80",
+    "Mulch | $38.50 | $22.00 | $5.50 | $66.00",
+    "Delivery | $120.00 | $120.00 | $120.00 | $360.00",
+    "Subtotal | $705.70 | $515.60 | $337.50 | $1,558.80",
+    "Contingency at 5% | $35.29 | $25.78 | $16.88 | $77.95",
+    "GST at 15% | $111.15 | $81.21 | $53.16 | $245.52",
+    "Total, including GST | $852.14 | $622.59 | $407.54 | $1,882.27",
+  ]
+  expect rows(tab, "quantities") == [
+    "Plants for new spots | 162 | 26 | 0 | 188",
+    "Replacements for losses | 0 | 24 | 11 | 35",
+    "Spare plants | 14 | 50 | 65 | 129",
+    "Plants ordered | 176 | 100 | 76 | 352",
+    "Guards | 62 | 26 | 0 | 88",
+    "Mulch | 0.7 m³ | 0.4 m³ | 0.1 m³ | 1.2 m³",
+  ]
+  expect rows(tab, "work") == [
+    "Hours to plant, guard and mulch | 21 | 8 | 2 | 31",
+    "Hours to weed | 9 | 10 | 10 | 29",
+    "Volunteer hours | 30 | 18 | 12 | 60",
+    "Planting days, for a crew of 15 | 1 | 1 | 1 | 3",
+    "Value in kind, at $28.00 an hour | $840.00 | $504.00 | $336.00 | $1,680.00",
+  ]
+  expect tab.texts(css(".assumptions li"))[1]
+    == "Bank: 200 m² of dry ground, planted 1.50 m apart, where 20% of each year's plants are lost."
+}

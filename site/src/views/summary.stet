@@ -1,0 +1,46 @@
+// The plan's name and its headline figures, which top every screen and every printout.
+import ../rules/budget
+import ../rules/species { Year }
+import ../state
+import ./words { count, dollars }
+
+live cost = Year.all.sum(year => budget.costs(state.order, year, state.plan.rates).total)
+live work = Year.all.map(year => budget.work(state.order, year, state.plan.rates))
+
+pub view Summary() {
+  order = state.order
+
+  <header class="summary">
+    <hgroup>
+      <h1>{state.plan.name}</h1>
+      <p>
+        "{count(order.spots(), "planting spot", "planting spots")} on "
+        "{order.square_metres().with_commas()} m²"
+      </p>
+    </hgroup>
+    <dl class="figures">
+      <div class="cost">
+        <dt>"Three-year cost"</dt>
+        <dd>{dollars(@cost)}</dd>
+        <dd>
+          if state.plan.rates.adds_gst { "including GST" } else { "excluding GST" }
+        </dd>
+      </div>
+      <div>
+        <dt>"Plants to order"</dt>
+        <dd>{Year.all.sum(year => order.ordered(year)).with_commas()}</dd>
+        <dd>"in {count(Year.all.sum(year => order.trays(year)), "tray", "trays")}"</dd>
+      </div>
+      <div>
+        <dt>"Volunteer hours"</dt>
+        <dd>{@work.sum(it => it.hours).with_commas()}</dd>
+        <dd>{count(@work.sum(it => it.planting_days), "planting day", "planting days")}</dd>
+      </div>
+    </dl>
+  </header>
+  for area in order.unplanted {
+    <p class="alert danger left-out" role="alert">
+      "These figures leave out {area.name}, because its mix has no species for {area.ground.name} ground."
+    </p>
+  }
+}
