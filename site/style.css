@@ -11,7 +11,7 @@
 }
 
 @media screen {
-  body { background: light-dark(#f6f4ec, #141815); }
+  body, .top { background: light-dark(#f6f4ec, #141815); }
 }
 
 h1, h2, h3 { font-family: var(--font-heading); letter-spacing: 0; }
@@ -20,6 +20,7 @@ h3 { font-size: 1.25rem; }
 
 /* A sheet is a page of paper: something to fill in, or to print and hand over. */
 .sheet {
+  --background: var(--card);
   display: grid;
   grid-template-columns: minmax(0, 1fr);
   align-content: start;
@@ -33,6 +34,13 @@ h3 { font-size: 1.25rem; }
 .sheet-head { display: flex; flex-wrap: wrap; align-items: center; gap: 0.75rem; }
 .sheet-head > :first-child { flex: 1 1 14rem; }
 .sheet-head p { color: var(--muted-foreground); }
+
+.fields {
+  display: grid;
+  grid-template-columns: repeat(auto-fit, minmax(9.5rem, 1fr));
+  align-items: start;
+  gap: 1rem;
+}
 
 tr:has(.sum) { --row-background: var(--muted); font-weight: 600; }
 tr:has(.grand-total) { --row-background: var(--selected); font-weight: 700; }

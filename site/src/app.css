@@ -17,8 +17,14 @@
   white-space: nowrap;
 }
 
-main { padding: 1.25rem var(--gutter) 4rem; }
+.top { padding: 1rem var(--gutter) 0; }
+.panel { margin: 0; padding: 1rem var(--gutter) 4rem; }
+
+/* Where there's room, the cost stays in view while the plan is changed. */
+@media screen and (min-width: 50rem) and (min-height: 42rem) {
+  .top { position: sticky; top: 0; z-index: 5; }
+}
 
 @media print {
-  main { padding: 0; }
+  .top, .panel { padding: 0; }
 }

@@ -1,6 +1,15 @@
 import icons { Icon }
+import widgets/tabs
 import ./views/budget_sheet { BudgetSheet }
+import ./views/site { Site }
 import ./views/summary { Summary }
+
+table Screen | label: Str {
+  site       | "Site"
+  budget     | "Budget"
+}
+
+var screen = Screen.site
 
 view Page() {
   <div>
@@ -8,8 +17,25 @@ view Page() {
       <span class="name"><Icon name={icons.sprout}/>"Native Planting Order"</span>
     </header>
     <main>
-      <Summary/>
-      <BudgetSheet/>
+      <div class="top">
+        <Summary/>
+        <tabs.Tabs
+          id="screens"
+          class="screen-only"
+          aria-label="Parts of the plan"
+          items={Screen.all}
+          selected={@screen}
+          on.select={@screen = value}
+        >
+          view label(item) { {item.label} }
+        </tabs.Tabs>
+      </div>
+      <tabs.Panel id="screens" class="panel">
+        match @screen {
+          :site => <Site/>
+          :budget => <BudgetSheet/>
+        }
+      </tabs.Panel>
     </main>
   </div>
 }

@@ -21,3 +21,8 @@ pub fn rows(tab: BrowserTab, id: Str) -> List<Text> {
   width = tab.count(css("#{id} thead th"))
   tab.texts(css("#{id} tbody tr > *")).chunks(width).map(cells => cells.join(" | "))
 }
+
+pub fn enter(tab: BrowserTab, field: Str, text: Str) {
+  tab.type(field, text)
+  tab.press("enter")
+}

@@ -5,6 +5,7 @@ with test_tabs
 
 test "the budget shows the figures that were worked out by hand" {
   tab = open_small_plan()
+  tab.click("Budget")
   expect headline(tab) == ["$1,882.27", "352", "60"]
   expect tab.texts(css(".figures dd + dd")) == ["including GST", "in 14 trays", "3 planting days"]
   expect tab.is_visible("188 planting spots on 300 m²")

@@ -1,0 +1,85 @@
+// An area's ground, size and spacing, and the care that its plants get.
+import unicode
+import ../rules/area { Area }
+import ../rules/species { Ground }
+import ../state
+import ./field { Field, Switch }
+import ./words { count }
+
+fn save(area: Area) { state.change(plan => plan.update_area(area)) }
+
+pub view AreaForm(area: Area) {
+  fn rename(typed: Str) {
+    name = unicode.trim(typed)
+    if not name.is_empty() { save(Area { ..area, name }) }
+  }
+
+  <div class="fields">
+    <label>
+      "Area name" <input id="area-name" value={area.name} on.change={rename(value)}/>
+    </label>
+    <label>
+      "Ground"
+      <select
+        aria-label="Ground"
+        value={area.ground}
+        on.change={save(Area { ..area, ground: value })}
+      >
+        for ground in Ground.all {
+          <option value={ground.name}>{ground.label}</option>
+        }
+      </select>
+      <small>{area.ground.description}</small>
+    </label>
+  </div>
+  <div class="fields">
+    <Field label="Size" unit="m²" hint="Its length times its width">
+      <input
+        aria-label="Size"
+        inputmode="numeric"
+        value={area.square_metres}
+        on.change={save(Area { ..area, square_metres: value })}
+      />
+    </Field>
+    <Field
+      label="Spacing"
+      unit="m"
+      hint="Gives {count(area.spots(), "planting spot", "planting spots")}"
+    >
+      <input
+        aria-label="Spacing"
+        inputmode="decimal"
+        value={area.spacing}
+        on.change={save(Area { ..area, spacing: value })}
+      />
+    </Field>
+    <Field label="Expected losses" unit="%" hint="Replaced the next winter">
+      <input
+        aria-label="Expected losses"
+        inputmode="numeric"
+        value={area.loss_percent}
+        on.change={save(Area { ..area, loss_percent: value })}
+      />
+    </Field>
+  </div>
+  <div class="fields">
+    <Switch
+      label="Guards"
+      hint="For species that get browsed"
+      is_on={area.has_guards}
+      on.flip={save(Area { ..area, has_guards: value })}
+    />
+    <Switch
+      label="Mulch"
+      hint="{state.plan.rates.mulch_litres} litres around each plant"
+      is_on={area.has_mulch}
+      on.flip={save(Area { ..area, has_mulch: value })}
+    />
+    <Switch
+      label="Already sheltered"
+      hint="No species has to wait"
+      is_on={area.is_sheltered}
+      on.flip={save(Area { ..area, is_sheltered: value })}
+    />
+  </div>
+}

@@ -1,0 +1,80 @@
+// The site's areas, and the one that's open for editing.
+import icons { Icon }
+import ../rules/area { Area }
+import ../rules/species { Ground }
+import ../rules/starters
+import ../state
+import ./area_form { AreaForm }
+import ./marks { GroundIcon }
+import ./words { count }
+
+var chosen_id: Int? = none
+
+// If the chosen area has been removed, the first one takes its place.
+live open_area =
+  state.plan.areas.first_where(it => it.id == @chosen_id) else state.plan.areas.first()
+
+fn add(area: Area) {
+  state.change(plan => { plan.add_area(area) })
+  @chosen_id = state.plan.areas.last()?.id
+  Window.focus("area-name")
+}
+
+pub view Site() {
+  <div class="site">
+    <div class="areas">
+      for area in state.plan.areas { <AreaCard area={area}/> }
+      <div class="adders screen-only" role="group" aria-label="Add an area">
+        <span>"Add an area"</span>
+        for ground in Ground.all {
+          <button
+            aria-label="Add {ground.name} area"
+            on.click={add(starters.new_area(ground, state.plan))}
+          >
+            <Icon name={icons.plus}/>{ground.label}
+          </button>
+        }
+      </div>
+    </div>
+    if @open_area is some(area) {
+      <AreaSheet key={area.id} area={area}/>
+    } else {
+      <div class="sheet empty">
+        <h2>"Start with an area"</h2>
+        <p>
+          "Walk the site, and split it wherever the ground changes. Add each piece as a wet, dry or exposed area, and it comes with a mix of species to start from."
+        </p>
+      </div>
+    }
+  </div>
+}
+
+view AreaCard(area: Area) {
+  <button
+    class="plain area"
+    aria-label="Edit {area.name}"
+    aria-pressed={@open_area?.id == area.id}
+    on.click={@chosen_id = area.id}
+  >
+    <GroundIcon ground={area.ground}/>
+    <b>{area.name}</b>
+    <small>
+      "{area.ground.label} · {area.square_metres.with_commas()} m² · {count(area.spots(), "spot", "spots")}"
+    </small>
+  </button>
+}
+
+view AreaSheet(area: Area) {
+  <section class="sheet">
+    <header class="sheet-head">
+      <h2>{area.name}</h2>
+      <button class="ghost screen-only" on.click={add(Area { ..area, name: "{area.name} (copy)" })}>
+        <Icon name={icons.copy_plus}/>"Duplicate"
+      </button>
+      <button class="ghost screen-only" on.click={state.change(plan => plan.remove_area(area.id))}>
+        <Icon name={icons.trash_2}/>"Remove area"
+      </button>
+    </header>
+    <AreaForm area={area}/>
+  </section>
+}
