@@ -11,10 +11,10 @@
 }
 
 @media screen {
-  body, .top { background: light-dark(#f6f4ec, #141815); }
+  html, body, .top { background: light-dark(#f6f4ec, #141815); }
 }
 
-h1, h2, h3 { font-family: var(--font-heading); letter-spacing: 0; }
+h1, h2, h3 { margin: 0; font-family: var(--font-heading); letter-spacing: 0; }
 h2 { font-size: 1.6rem; }
 h3 { font-size: 1.25rem; }
 
@@ -41,6 +41,8 @@ h3 { font-size: 1.25rem; }
   align-items: start;
   gap: 1rem;
 }
+
+[role="option"] { padding-block: 0.35rem; }
 
 tr:has(.sum) { --row-background: var(--muted); font-weight: 600; }
 tr:has(.grand-total) { --row-background: var(--selected); font-weight: 700; }

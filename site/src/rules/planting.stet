@@ -84,6 +84,10 @@ pub fn plant(area: Area, catalogue: [Species]) -> Planting? {
   Planting { area, allocations }
 }
 
+pub fn Planting.allocation_of(self, species_id: Int) -> Allocation? {
+  @allocations.first_where(it => it.species.id == species_id)
+}
+
 pub fn Planting.plants(self, year: Year) -> Int { @allocations.sum(it => it.plants(year)) }
 
 pub fn Planting.plants_of(self, species_id: Int, year: Year) -> Int {

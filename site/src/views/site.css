@@ -18,6 +18,7 @@ h2 { overflow-wrap: anywhere; }
 .area[aria-pressed="true"] { border-color: var(--ring); box-shadow: 0 0 0 1px var(--ring); }
 .area :global(.ground-icon) { grid-row: span 2; }
 .area small { color: var(--muted-foreground); }
+.shares { grid-column: 1 / -1; margin-top: 0.7rem; }
 
 .adders { display: flex; flex-wrap: wrap; grid-column: 1 / -1; gap: 0.4rem; margin-top: 0.25rem; }
 .adders span { flex: 100%; color: var(--muted-foreground); font-size: 0.85rem; }

@@ -5,7 +5,8 @@ import ../rules/species { Ground }
 import ../rules/starters
 import ../state
 import ./area_form { AreaForm }
-import ./marks { GroundIcon }
+import ./marks { GroundIcon, MixBar }
+import ./mix { Mix }
 import ./words { count }
 
 var chosen_id: Int? = none
@@ -61,6 +62,13 @@ view AreaCard(area: Area) {
     <small>
       "{area.ground.label} · {area.square_metres.with_commas()} m² · {count(area.spots(), "spot", "spots")}"
     </small>
+    <span class="shares">
+      if state.order.planting_of(area.id) is some(planting) {
+        <MixBar planting={planting}/>
+      } else {
+        <span class="badge danger">"Needs a species"</span>
+      }
+    </span>
   </button>
 }
 
@@ -76,5 +84,6 @@ view AreaSheet(area: Area) {
       </button>
     </header>
     <AreaForm area={area}/>
+    <Mix area={area}/>
   </section>
 }

@@ -1,0 +1,147 @@
+// An area's species and their proportions, with the whole plants that those come to.
+import icons { Icon }
+import text_search
+import widgets/combobox
+import ../rules/area { Area, Parts }
+import ../rules/planting { Allocation, Planting }
+import ../rules/species { Species }
+import ../rules/starters
+import ../state
+import ./marks { SpeciesName }
+import ./words { count }
+
+// The parts that a species has when it's first added.
+const first_parts = 10
+
+fn set_parts(area: Area, species: Species, parts: Parts) {
+  state.change(plan => plan.update_area(area.with_parts(species.id, parts)))
+}
+
+pub view Mix(area: Area) {
+  live planting = state.order.planting_of(area.id)
+  live suggested = starters.suggested_mix(area.ground, state.plan.catalogue)
+
+  fn use_suggested() {
+    changed = Area { ..area, mix: @suggested }
+    state.change(plan => plan.update_area(changed))
+  }
+
+  <header class="sheet-head mix-head">
+    <hgroup>
+      <h3>"Species mix"</h3>
+      <p>"Give each species some parts. They needn't add up to 100."</p>
+    </hgroup>
+    if not @suggested.is_empty() and @suggested != area.mix {
+      <button class="screen-only" on.click={use_suggested()}>"Use the suggested mix"</button>
+    }
+  </header>
+  <ul class="mix" tabindex="-1">
+    for species in state.plan.catalogue if area.mix.has(species.id) {
+      <MixRow area={area} species={species} allocation={@planting?.allocation_of(species.id)}/>
+    }
+  </ul>
+  <footer>
+    <SpeciesPicker area={area}/>
+    if @planting is some(planting) {
+      <b class="filled">
+        "{count(planting.allocations.sum(it => it.spots), "plant", "plants")} for "
+        {count(area.spots(), "spot", "spots")}
+      </b>
+    }
+  </footer>
+  <Advice area={area} planting={@planting}/>
+}
+
+view MixRow(area: Area, species: Species, allocation: Allocation?) {
+  parts = area.parts_of(species)
+
+  <li>
+    <div class="who">
+      <SpeciesName species={species}/>
+      if allocation is some(given) and given.year != :first {
+        <span class="badge">"Waits for year {given.year.number}"</span>
+      }
+    </div>
+    if species.suits(area.ground) {
+      <input
+        type="range"
+        aria-label="Share of {species.name}"
+        min="0"
+        max="100"
+        value={parts}
+        on.input={set_parts(area, species, value)}
+      />
+      <input
+        class="parts"
+        aria-label="Parts of {species.name}"
+        inputmode="numeric"
+        value={parts}
+        on.change={set_parts(area, species, value)}
+      />
+      spots = allocation?.spots else 0
+      <span class="plants">
+        <b>{count(spots, "plant", "plants")}</b>
+        <small>{words.percent(spots, area.spots())}</small>
+      </span>
+    } else {
+      <span class="unsuited warning">"Not planted: unsuited to {area.ground.name} ground"</span>
+    }
+    <button
+      class="ghost icon screen-only"
+      aria-label="Take {species.name} out of the mix"
+      on.click={state.change(plan => plan.update_area(area.without(species.id)))}
+    >
+      <Icon name={icons.x}/>
+    </button>
+  </li>
+}
+
+// Unsuited species are listed last and can't be picked, so that it's clear why they aren't offered.
+view SpeciesPicker(area: Area) {
+  var typed = ""
+  live matches = state.plan.catalogue
+    .filter(it => not area.mix.has(it.id))
+    .filter(it => text_search.contains("{it.name} {it.botanical_name}", @typed.trim()))
+    .sorted_by(it => not it.suits(area.ground))
+
+  fn pick(species: Species) {
+    @typed = ""
+    set_parts(area, species, first_parts)
+  }
+
+  <div class="picker screen-only">
+    <combobox.Combobox
+      aria-label="Add a species to the mix"
+      placeholder="Add a species…"
+      text={@typed}
+      options={@matches}
+      disabled={@matches.filter(it => not it.suits(area.ground))}
+      mode={:auto_highlight}
+      no_options="None found. Add your own under Species."
+      on.input={@typed = value}
+      on.pick={pick(value)}
+    >
+      view row(species) {
+        <SpeciesName species={species}/>
+        if not species.suits(area.ground) {
+          <small class="why">"Not for {area.ground.name} ground"</small>
+        }
+      }
+    </combobox.Combobox>
+  </div>
+}
+
+view Advice(area: Area, planting: Planting?) {
+  if planting is none {
+    <p class="alert danger advice">
+      "Give some parts to a species that suits {area.ground.name} ground. Until then, nothing is ordered for this area."
+    </p>
+  } else if area.spots() == 0 {
+    <p class="alert warning advice">"This area is too small for even one plant at this spacing."</p>
+  } else if planting is some(planted) and planted.is_short_of_shelter() {
+    <p class="alert warning advice">
+      "There may be too little shelter: year 1 has {count(planted.nurse_plants(), "tall plant", "tall plants")} "
+      "to shelter {planted.waiting_spots().with_commas()}. Add more hardy shrubs, trees or flax."
+    </p>
+  }
+}
