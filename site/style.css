@@ -3,6 +3,7 @@
 @palette { color: #2f6b45; gray: warm }
 
 :root {
+  --background: var(--card);
   --radius: 10px;
   --font-size: 15px;
   --font-heading: "Iowan Old Style", Charter, "Palatino Linotype", Georgia, serif;
@@ -20,7 +21,6 @@ h3 { font-size: 1.25rem; }
 
 /* A sheet is a page of paper: something to fill in, or to print and hand over. */
 .sheet {
-  --background: var(--card);
   display: grid;
   grid-template-columns: minmax(0, 1fr);
   align-content: start;

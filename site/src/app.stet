@@ -1,11 +1,13 @@
 import icons { Icon }
 import widgets/tabs
 import ./views/budget_sheet { BudgetSheet }
+import ./views/nursery_sheet { NurserySheet }
 import ./views/site { Site }
 import ./views/summary { Summary }
 
 table Screen | label: Str {
   site       | "Site"
+  nursery    | "Nursery order"
   budget     | "Budget"
 }
 
@@ -33,6 +35,7 @@ view Page() {
       <tabs.Panel id="screens" class="panel">
         match @screen {
           :site => <Site/>
+          :nursery => <NurserySheet/>
           :budget => <BudgetSheet/>
         }
       </tabs.Panel>

@@ -68,6 +68,10 @@ pub fn costs(order: Order, year: Year, rates: Rates) -> Costs {
   }
 }
 
+pub fn three_year_cost(order: Order, rates: Rates) -> Nzd {
+  Year.all.sum(year => costs(order, year, rates).total)
+}
+
 fn percent_of(amount: Nzd, percent: Int) -> Nzd { (amount * percent).div(100, :half_up) }
 
 pub fn work(order: Order, year: Year, rates: Rates) -> Work {

@@ -1,9 +1,10 @@
 // Everything that the coordinator enters. The order and its cost are worked out from this.
 import json { Json }
 import ./area { Area, Parts }
+import ./budget { three_year_cost }
 import ./order { Order }
 import ./rates { Rates }
-import ./species { Species }
+import ./species { Nzd, Species }
 
 // Plants are pooled by their species' id, so a file in which two share an id is refused.
 pub type Plan {
@@ -28,6 +29,11 @@ pub Plan is Json
 pub fn Plan.new(name: Str) -> Plan { Plan { name, areas: [], catalogue: [] } }
 
 pub fn Plan.order(self) -> Order { Order(@areas, @catalogue, @holds_leftovers) }
+
+pub fn Plan.saving_from_leftovers(self) -> Nzd {
+  if_left_spare = three_year_cost(Order(@areas, @catalogue, false), @rates)
+  if_left_spare - three_year_cost(Order(@areas, @catalogue, true), @rates)
+}
 
 fn unused_id(ids: [Int]) -> Int {
   claim every id in ids { id < result }

@@ -4,7 +4,7 @@ import ../rules/species { Year }
 import ../state
 import ./words { count, dollars }
 
-live cost = Year.all.sum(year => budget.costs(state.order, year, state.plan.rates).total)
+live cost = budget.three_year_cost(state.order, state.plan.rates)
 live work = Year.all.map(year => budget.work(state.order, year, state.plan.rates))
 
 pub view Summary() {

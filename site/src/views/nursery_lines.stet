@@ -1,0 +1,31 @@
+// The lines of the nursery's order, for the page and for a spreadsheet.
+import csv
+import ../rules/order { Order }
+import ../rules/species { Year }
+import ../rules/trays { Purchase }
+
+// The species that are bought in a year, or that are in hand from the year before.
+pub fn purchases_in(order: Order, year: Year) -> List<Purchase> {
+  order.purchases.filter(it => it.batch(year).ordered + it.batch(year).in_hand > 0)
+}
+
+pub fn spreadsheet(order: Order) -> Text {
+  var sheet = csv.Writer.for_people(',')
+  sheet.write_row([
+    "Year", "Species", "Botanical name", "Trays", "Plants in a tray", "Ordered", "From last year",
+    "Assigned", "Held over", "Spare", "Price each (NZD excl. GST)", "Cost (NZD excl. GST)",
+  ])
+  for year in Year.all {
+    for purchase in purchases_in(order, year) {
+      (species, batch) = (purchase.species, purchase.batch(year))
+      sheet.write_row([
+        "{year.number}", species.name, species.botanical_name, "{batch.trays}", "{batch.tray_size}",
+        "{batch.ordered}", "{batch.in_hand}", "{batch.assigned}", "{batch.held_over}",
+        "{batch.spare}", "{species.price}", "{purchase.cost(year)}",
+      ])
+    }
+  }
+
+  // Excel garbles macrons unless the file begins with a byte-order mark.
+  "\u{feff}{sheet.take_text()}"
+}

@@ -1,0 +1,132 @@
+// The trays to order each year, and what becomes of every plant in them.
+import browser
+import icons { Icon }
+import extra/data_table
+import ../rules/species { Year }
+import ../rules/trays { Purchase }
+import ../state
+import ./field { Switch }
+import ./marks { SpeciesName, colour_of }
+import ./nursery_lines
+import ./tables { number_column, positions, text_column, whole_table }
+import ./words { count, dollars }
+
+pub view NurserySheet() {
+  fn download() {
+    Files.download(File([nursery_lines.spreadsheet(state.order)], "{state.plan.name} order.csv"))
+  }
+
+  <section class="sheet">
+    <header class="sheet-head">
+      <hgroup>
+        <h2>"Nursery order"</h2>
+        <p>"All the areas' plants, pooled into whole trays. Prices exclude GST."</p>
+      </hgroup>
+      <button class="screen-only" on.click={download()}>
+        <Icon name={icons.download}/>"Download CSV"
+      </button>
+      <button class="primary screen-only" on.click={Window.print()}>
+        <Icon name={icons.printer}/>"Print the order"
+      </button>
+    </header>
+    <LeftoversSwitch/>
+    for year in Year.all { <YearOrder year={year}/> }
+  </section>
+}
+
+view LeftoversSwitch() {
+  verb = if state.plan.holds_leftovers { "saves" } else { "would save" }
+
+  <div class="leftovers screen-only">
+    <Switch
+      label="Hold leftovers for later years"
+      hint="Potting them on to use as replacements {verb} {dollars(state.plan.saving_from_leftovers())}. Someone has to keep them alive."
+      is_on={state.plan.holds_leftovers}
+      on.flip={state.change(plan => plan.holds_leftovers = value)}
+    />
+  </div>
+}
+
+view YearOrder(year: Year) {
+  live purchases = nursery_lines.purchases_in(state.order, year)
+  live columns = [
+    text_column("species", "Species"),
+    number_column("trays", "Trays"),
+    number_column("ordered", "Ordered"),
+    number_column("in_hand", "From last year", hidden: not state.plan.holds_leftovers),
+    number_column("assigned", "Assigned"),
+    number_column("held_over", "Held over", hidden: not state.plan.holds_leftovers),
+    number_column("spare", "Spare"),
+    text_column("last_tray", "Last tray"),
+    number_column("price", "Each"),
+    number_column("cost", "Cost"),
+  ]
+  live table =
+    data_table.table(positions(@purchases.size), row => "{row.at}", @columns, whole_table)
+
+  <section id="order-{year.number}" class="year">
+    <header>
+      <h3>"Year {year.number}"</h3>
+      <p>
+        "{count(state.order.trays(year), "tray", "trays")} · "
+        "{count(state.order.ordered(year), "plant", "plants")} · "
+        "{state.order.spare(year).with_commas()} spare · "
+        <b>{dollars(@purchases.sum(it => it.cost(year)))}</b>
+      </p>
+    </header>
+    <data_table.Table
+      table={@table}
+      label="Order for year {year.number}"
+      empty="There's nothing to order this year."
+    >
+      view cell(row, field) {
+        if @purchases.get(row.at) is some(purchase) {
+          <Cell purchase={purchase} year={year} field={field}/>
+        }
+      }
+    </data_table.Table>
+  </section>
+}
+
+view Cell(purchase: Purchase, year: Year, field: Str) {
+  batch = purchase.batch(year)
+
+  match field {
+    "species" => <SpeciesName species={purchase.species}/>
+    "trays" => <span><b>{batch.trays.with_commas()}</b>" × {batch.tray_size}"</span>
+    "ordered" => "{batch.ordered.with_commas()}"
+    "in_hand" => "{batch.in_hand.with_commas()}"
+    "assigned" => "{batch.assigned.with_commas()}"
+    "held_over" => "{batch.held_over.with_commas()}"
+    "spare" => "{batch.spare.with_commas()}"
+    "last_tray" => if batch.trays > 0 { <LastTray purchase={purchase} year={year}/> }
+    "price" => "{dollars(purchase.species.price)}"
+    else => "{dollars(purchase.cost(year))}"
+  }
+}
+
+// Only the last tray can have leftovers. Its cells are solid if they're assigned, pale if they're
+// held over, and hollow if they're spare.
+view LastTray(purchase: Purchase, year: Year) {
+  batch = purchase.batch(year)
+  first_spare = batch.tray_size - batch.spare
+  first_held = first_spare - batch.held_over
+  rows = if batch.tray_size <= 72 { 4 } else { 8 }
+
+  <svg
+    class="tray"
+    viewBox="0 0 {batch.tray_size.ceil_div(rows) * 10} {rows * 10}"
+    fill={colour_of(purchase.species)}
+    aria-hidden="true"
+  >
+    for cell in 0..batch.tray_size {
+      <circle
+        cx={cell / rows * 10 + 5}
+        cy={cell % rows * 10 + 5}
+        r="4"
+        class.held={first_held <= cell < first_spare}
+        class.spare={cell >= first_spare}
+      />
+    }
+  </svg>
+}
