@@ -1,6 +1,7 @@
 import icons { Icon }
 import widgets/tabs
 import ./views/budget_sheet { BudgetSheet }
+import ./views/drop_off { DropOff }
 import ./views/nursery_sheet { NurserySheet }
 import ./views/site { Site }
 import ./views/summary { Summary }
@@ -8,6 +9,7 @@ import ./views/summary { Summary }
 table Screen | label: Str {
   site       | "Site"
   nursery    | "Nursery order"
+  drop_off   | "Drop-off lists"
   budget     | "Budget"
 }
 
@@ -36,6 +38,7 @@ view Page() {
         match @screen {
           :site => <Site/>
           :nursery => <NurserySheet/>
+          :drop_off => <DropOff/>
           :budget => <BudgetSheet/>
         }
       </tabs.Panel>

@@ -1,5 +1,5 @@
 // How figures are written. They're for a New Zealand funder, whatever the browser's language.
-import ../rules/species { Nzd }
+import ../rules/species { Nzd, TraySize }
 
 pub fn dollars(amount: Nzd) -> Text {
   "${(amount.units / 100).with_commas()}.{(amount.units % 100).zero_pad(2)}"
@@ -14,5 +14,22 @@ pub fn percent(part: Int, whole: Int) -> Text {
   if whole == 0 { "0%" } else { "{(part * 100 + whole / 2) / whole}%" }
 }
 
+pub fn hours_and_minutes(total: Int) -> Text {
+  match (total / 60, total % 60) {
+    (0, minutes) => "{minutes} min"
+    (hours, 0) => "{hours.with_commas()} h"
+    (hours, minutes) => "{hours.with_commas()} h {minutes} min"
+  }
+}
+
+pub fn trays_and_loose(plants: Int, tray_size: TraySize) -> Text {
+  match (plants / tray_size, plants % tray_size) {
+    (0, loose) => "{loose} loose"
+    (trays, 0) => count(trays, "tray", "trays")
+    (trays, loose) => "{count(trays, "tray", "trays")} + {loose}"
+  }
+}
+
+expect hours_and_minutes(45) == "45 min" and trays_and_loose(48, 24) == "2 trays"
 expect dollars(1234567.05) == "$1,234,567.05"
 expect count(1, "tray", "trays") == "1 tray" and count(1200, "tray", "trays") == "1,200 trays"

@@ -1,0 +1,139 @@
+// What to unload at each area on a year's planting day.
+import icons { Icon }
+import extra/data_table
+import ../rules/planting { Allocation, Planting }
+import ../rules/species { Species, Year }
+import ../rules/supplies
+import ../state
+import ./marks { GroundIcon, SpeciesName }
+import ./tables { number_column, positions, text_column, whole_table }
+import ./words { count }
+
+var year = Year.first
+
+pub view DropOff() {
+  <section class="sheet">
+    <header class="sheet-head">
+      <hgroup>
+        <h2>"Drop-off lists for year {@year.number}"</h2>
+        <p class="screen-only">"What to unload where. Each area prints on a page of its own."</p>
+      </hgroup>
+      <div class="segmented screen-only" role="group" aria-label="Year">
+        for year in Year.all {
+          <button aria-pressed={year == @year} on.click={@year = year}>"Year {year.number}"</button>
+        }
+      </div>
+      <button class="primary screen-only" on.click={Window.print()}>
+        <Icon name={icons.printer}/>"Print the lists"
+      </button>
+    </header>
+    <div class="dockets">
+      for planting in state.order.plantings key planting.area.id { <Docket planting={planting}/> }
+      <Leftovers/>
+    </div>
+  </section>
+}
+
+view Docket(planting: Planting) {
+  (area, rates) = (planting.area, state.plan.rates)
+
+  <article id="docket-{area.id}" class="docket">
+    <header>
+      <GroundIcon ground={area.ground}/>
+      <hgroup>
+        <h3>{area.name}</h3>
+        <p>"Year {@year.number} · {area.ground.label} ground · Plant {area.spacing} m apart"</p>
+      </hgroup>
+    </header>
+    <dl class="load">
+      <div><dt>"Plants"</dt><dd>{planting.plants(@year).with_commas()}</dd></div>
+      <div><dt>"Guards"</dt><dd>{supplies.guards(planting, @year).with_commas()}</dd></div>
+      <div>
+        <dt>"Mulch"</dt><dd>"{supplies.mulch_litres(planting, @year, rates).with_commas()} L"</dd>
+      </div>
+      <div>
+        <dt>"Work"</dt>
+        <dd>{words.hours_and_minutes(supplies.planting_minutes(planting, @year, rates))}</dd>
+      </div>
+    </dl>
+    <PlantList planting={planting}/>
+    for waiting in planting.allocations
+        if waiting.year.number > @year.number and waiting.spots > 0
+        key waiting.species.id {
+      <p class="waiting">
+        <Icon name={icons.hourglass}/>
+        "Leave {count(waiting.spots, "spot", "spots")} open for {waiting.species.name}, which goes in once there's shelter, in year {waiting.year.number}."
+      </p>
+    }
+  </article>
+}
+
+view PlantList(planting: Planting) {
+  live due = planting.allocations.filter(it => it.plants(@year) > 0)
+  live columns = [
+    text_column("species", "Species"),
+    number_column("plants", "Plants"),
+    text_column("trays", "Unload"),
+    text_column("purpose", "Kind"),
+  ]
+  live table = data_table.table(positions(@due.size), row => "{row.at}", @columns, whole_table)
+
+  fn purpose(allocation: Allocation) -> Str {
+    if allocation.year != @year { return "Replacements" }
+    if supplies.guards_for(allocation, planting.area, @year) > 0 { "New, guarded" } else { "New" }
+  }
+
+  <data_table.Table
+    table={@table}
+    label="Plants for {planting.area.name}"
+    empty="Nothing is planted here this year."
+  >
+    view cell(row, field) {
+      allocation = @due.get(row.at) else return
+      match field {
+        "species" => <SpeciesName species={allocation.species}/>
+        "plants" => <b>{allocation.plants(@year).with_commas()}</b>
+        "trays" => "{words.trays_and_loose(allocation.plants(@year), allocation.species.tray_size)}"
+        else => "{purpose(allocation)}"
+      }
+    }
+  </data_table.Table>
+}
+
+view Leftovers() {
+  purchases = state.order.purchases
+
+  <article class="docket leftovers">
+    <h3>"Left on the trailer"</h3>
+    <Tally
+      id="spare"
+      title="Spare"
+      counts={purchases.map(it => (copy it.species, it.batch(@year).spare))}
+    />
+    if state.plan.holds_leftovers {
+      <Tally
+        id="held"
+        title="To pot on for later years"
+        counts={purchases.map(it => (copy it.species, it.batch(@year).held_over))}
+      />
+    }
+  </article>
+}
+
+// Each species' grounds are named, so that nobody uses up a leftover in the wrong place.
+view Tally(id: HtmlName, title: Str, counts: List<(Species, Int)>) {
+  <div id={id} class="tally">
+    <h4>"{title}: {count(counts.sum(it => it.1), "plant", "plants")}"</h4>
+    <ul>
+      for at, (species, plants) in counts if plants > 0 key at {
+        <li>
+          <b>{plants.with_commas()}</b>
+          " {species.name} "
+          <small class="muted">
+            "for {species.grounds.map(it => "{it.name}").join(" or ")} ground"
+          </small>
+        </li>
+      }
+    </ul>
+  </div>
+}

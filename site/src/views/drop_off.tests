@@ -1,0 +1,37 @@
+import test_tabs { css }
+import ../page_helpers { open_small_plan, rows }
+
+with test_tabs
+
+test "the first year's lists leave spots open for the species that needs shelter" {
+  tab = open_small_plan()
+  tab.click("Drop-off lists")
+  expect rows(tab, "docket-1")
+    == ["Sedge | 67 | 1 tray + 27 | New", "Mānuka | 33 | 1 tray + 9 | New"]
+  expect rows(tab, "docket-2") == ["Mānuka | 62 | 2 trays + 14 | New, guarded"]
+  expect tab.texts(css("#docket-1 dd")) == ["100", "0", "0 L", "10 h"]
+  expect tab.texts(css("#docket-2 dd")) == ["62", "62", "620 L", "10 h 20 min"]
+  expect tab.texts(css(".waiting"))
+    == ["Leave 26 spots open for Māhoe, which goes in once there's shelter, in year 2."]
+  expect tab.texts(css("#spare :is(h4, li)"))
+    == ["Spare: 14 plants", "13 Sedge for wet ground", "1 Mānuka for wet or dry or exposed ground"]
+}
+
+test "the second year brings the delayed species and the replacements" {
+  tab = open_small_plan()
+  tab.click("Drop-off lists")
+  tab.click("Year 2")
+  expect rows(tab, "docket-2")
+    == ["Mānuka | 13 | 13 loose | Replacements", "Māhoe | 26 | 2 trays + 2 | New, guarded"]
+  expect tab.texts(css("#docket-2 dd")) == ["39", "26", "390 L", "6 h 4 min"]
+  expect tab.count(css(".waiting")) == 0
+}
+
+test "plants that are held over are listed apart from the spares" {
+  tab = open_small_plan()
+  tab.click("Nursery order")
+  tab.click("Hold leftovers for later years")
+  tab.click("Drop-off lists")
+  expect tab.texts(css("#spare li")) == ["5 Sedge for wet ground"]
+  expect tab.texts(css("#held li b")) == ["8", "1"]
+}
