@@ -1,6 +1,7 @@
 import icons { Icon }
 import widgets/tabs
 import ./views/budget_sheet { BudgetSheet }
+import ./views/catalogue { Catalogue }
 import ./views/drop_off { DropOff }
 import ./views/nursery_sheet { NurserySheet }
 import ./views/site { Site }
@@ -8,6 +9,7 @@ import ./views/summary { Summary }
 
 table Screen | label: Str {
   site       | "Site"
+  species    | "Species"
   nursery    | "Nursery order"
   drop_off   | "Drop-off lists"
   budget     | "Budget"
@@ -37,6 +39,7 @@ view Page() {
       <tabs.Panel id="screens" class="panel">
         match @screen {
           :site => <Site/>
+          :species => <Catalogue/>
           :nursery => <NurserySheet/>
           :drop_off => <DropOff/>
           :budget => <BudgetSheet/>

@@ -1,4 +1,5 @@
 // What the plan knows about a species, and the kinds of ground that it may suit.
+import fields
 
 pub type Nzd = Decimal(2)
 pub type Price = Nzd where 0 <= it <= 10_000, "Enter a price from $0 to $10,000."
@@ -39,6 +40,8 @@ pub data Species {
   tray_size: TraySize = 24,
   price: Price = 3.50,
 }
+
+pub Species is fields.Fields
 
 pub fn Species.suits(self, ground: Ground) -> Bool { @grounds.has(ground) }
 

@@ -1,0 +1,65 @@
+import test_tabs { css, role }
+import ../page_helpers { enter, headline, open_small_plan, rows }
+
+with test_tabs
+
+test "a new price and tray size reach the order" {
+  tab = open_small_plan()
+  tab.click("Species")
+  enter(tab, "Price of Sedge", "2.55")
+  tab.type("Tray size of Sedge", "10")
+  tab.click("Nursery order")
+  expect rows(tab, "order-1")[0] == "Sedge | 7 × 10 | 70 | 67 | 3 |  | $2.55 | $178.50"
+}
+
+test "a species that's marked as unsuited leaves that ground's list" {
+  tab = open_small_plan()
+  tab.click("Species")
+  tab.click("Mānuka suits wet ground")
+  tab.click("Drop-off lists")
+  expect rows(tab, "docket-1") == ["Sedge | 100 | 2 trays + 20 | New"]
+  expect rows(tab, "docket-2").size == 1
+}
+
+test "a species of one's own can be added and planted" {
+  tab = open_small_plan()
+  tab.click("Species")
+  tab.click("New species")
+  tab.click("Save")
+  expect tab.is_visible("Give the species a name.")
+  enter(tab, "Name", "sedge ")
+  expect tab.is_visible("There's already a species called sedge.")
+  enter(tab, "Name", "Pukatea")
+  expect tab.is_visible("Tick at least one kind of ground.")
+  tab.click("Wet ground")
+  tab.type(css("dialog [aria-label=Shelter]"), "Wait for year 3")
+  tab.type("Plants in a tray", "10")
+  enter(tab, "Price of a plant", "8")
+  tab.click("Site")
+  enter(tab, "Add a species to the mix", "puka")
+  tab.click("Nursery order")
+  expect rows(tab, "order-3").last() == "Pukatea | 8 × 10 | 80 | 77 | 3 |  | $8.00 | $640.00"
+}
+
+test "a form that's cancelled changes nothing, and starts afresh" {
+  tab = open_small_plan()
+  tab.click("Species")
+  tab.click("Edit Sedge")
+  tab.type("Name", "Rush")
+  tab.press("escape")
+  tab.click("Edit Māhoe")
+  expect tab.value("Name") == "Māhoe"
+  enter(tab, "Name", "Whiteywood")
+  expect tab.texts(css(".names b")) == ["Sedge", "Mānuka", "Whiteywood"]
+}
+
+test "a removed species' spots go to the rest of the mix" {
+  tab = open_small_plan()
+  tab.click("Species")
+  tab.type("Search species", "manuka")
+  expect tab.texts(css(".names b")) == ["Mānuka"]
+  tab.click("Edit Mānuka")
+  tab.click("Remove species")
+  tab.click("Site")
+  expect tab.texts(css(".mix .plants b")) == ["100 plants"]
+}

@@ -1,0 +1,101 @@
+// The form for adding a species, or changing all that's known about one.
+import unicode
+import widgets/dialog
+import ../rules/species { Form, Ground, Species, Year }
+import ../state
+
+pub type Subject = new | existing(Species)
+
+table shelter_label(year: Year) -> Str {
+  :first  => "Not needed"
+  :second => "Wait for year 2"
+  :third  => "Wait for year 3"
+}
+
+// Two species of one name couldn't be told apart on a drop-off list.
+fn problem_with(draft: Species, catalogue: [Species]) -> Text? {
+  if draft.name.is_empty() { return "Give the species a name." }
+  key = unicode.name_key(draft.name)
+  if catalogue.any(it => it.id != draft.id and unicode.name_key(it.name) == key) {
+    return "There's already a species called {draft.name}."
+  }
+
+  if draft.grounds.is_empty() { return "Tick at least one kind of ground." }
+  none
+}
+
+pub view SpeciesDialog(subject: Subject, on.close) {
+  var draft = if subject is :existing(species) { species } else { Species { id: 0, name: "" } }
+  var problem: Text? = none
+  live title = if subject is :new { "New species" } else { "Edit species" }
+
+  fn save() {
+    species = Species { ..@draft, name: unicode.trim(@draft.name) }
+    @problem = problem_with(species, state.plan.catalogue)
+    if @problem is not none { return }
+    is_new = subject is :new
+    state.change(plan => {
+      if is_new { plan.add_species(species) } else { plan.update_species(species) }
+    })
+
+    on.close()
+  }
+
+  fn remove(species: Species) {
+    state.change(plan => plan.remove_species(species.id))
+    on.close()
+  }
+
+  <dialog.AlertDialog aria-label={@title} on.close={on.close()}>
+    <form on.submit={save()}>
+      <h2>{@title}</h2>
+      <div class="fields">
+        <label>"Name" <input value={edit @draft.name}/></label>
+        <label>"Botanical name" <input value={edit @draft.botanical_name}/></label>
+        <label>
+          "Shape"
+          <select aria-label="Shape" value={edit @draft.form}>
+            for form in Form.all { <option value={form.name}>{form.label}</option> }
+          </select>
+        </label>
+        <label>
+          "Shelter"
+          <select aria-label="Shelter" value={edit @draft.earliest_year}>
+            for year in Year.all { <option value={year.name}>{shelter_label(year)}</option> }
+          </select>
+        </label>
+        <label>"Plants in a tray" <input inputmode="numeric" value={edit @draft.tray_size}/></label>
+        <label>"Price of a plant" <input inputmode="decimal" value={edit @draft.price}/></label>
+      </div>
+      <fieldset>
+        <legend>"Ground that it suits"</legend>
+        <div class="row">
+          for ground in Ground.all {
+            <label>
+              <input
+                type="checkbox"
+                checked={@draft.suits(ground)}
+                on.change={@draft.mark(ground, checked)}
+              />
+              "{ground.label} ground"
+            </label>
+          }
+        </div>
+      </fieldset>
+      <label>
+        <input type="checkbox" role="switch" checked={edit @draft.needs_guard}/>
+        "It gets browsed, so it needs a guard"
+      </label>
+      if @problem is some(problem) { <p class="alert danger" role="alert">{problem}</p> }
+      <footer>
+        if subject is :existing(species) {
+          <button type="button" class="ghost danger" on.click={remove(species)}>
+            "Remove species"
+          </button>
+        }
+        <button type="button" on.click={on.close()}>"Cancel"</button>
+        <button class="primary">"Save"</button>
+      </footer>
+    </form>
+  </dialog.AlertDialog>
+}
