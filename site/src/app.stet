@@ -4,12 +4,14 @@ import ./views/budget_sheet { BudgetSheet }
 import ./views/catalogue { Catalogue }
 import ./views/drop_off { DropOff }
 import ./views/nursery_sheet { NurserySheet }
+import ./views/rates_form { RatesForm }
 import ./views/site { Site }
 import ./views/summary { Summary }
 
 table Screen | label: Str {
   site       | "Site"
   species    | "Species"
+  rates      | "Rates"
   nursery    | "Nursery order"
   drop_off   | "Drop-off lists"
   budget     | "Budget"
@@ -40,6 +42,7 @@ view Page() {
         match @screen {
           :site => <Site/>
           :species => <Catalogue/>
+          :rates => <RatesForm/>
           :nursery => <NurserySheet/>
           :drop_off => <DropOff/>
           :budget => <BudgetSheet/>
