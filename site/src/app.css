@@ -8,6 +8,9 @@
   color: #f1f5e6;
 }
 
+.bar > :global(button) { color: inherit; }
+.bar > :global(button:is(:hover, [aria-expanded="true"])) { background: #ffffff22; }
+
 .name {
   display: flex;
   flex: 1;

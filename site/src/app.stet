@@ -1,5 +1,9 @@
 import icons { Icon }
+import widgets/shortcuts
 import widgets/tabs
+import widgets/toasts
+import widgets/tooltips
+import ./state
 import ./views/budget_sheet { BudgetSheet }
 import ./views/catalogue { Catalogue }
 import ./views/drop_off { DropOff }
@@ -17,13 +21,27 @@ table Screen | label: Str {
   budget     | "Budget"
 }
 
+type Command = undo | redo
+
+const commands = [
+  shortcuts.Command { id: Command.undo, label: "Undo", keys: "mod+z" },
+  shortcuts.Command { id: Command.redo, label: "Redo", keys: "mod+shift+z" },
+]
+
 var screen = Screen.site
+var listener = shortcuts.Listener()
+
+fn press(key: KeyEvent) {
+  command = @listener.press(key, commands) else return
+  match command {
+    :undo => state.undo()
+    :redo => state.redo()
+  }
+}
 
 view Page() {
-  <div>
-    <header class="bar screen-only">
-      <span class="name"><Icon name={icons.sprout}/>"Native Planting Order"</span>
-    </header>
+  <div on.keydown={press(event)}>
+    <Bar/>
     <main>
       <div class="top">
         <Summary/>
@@ -49,5 +67,31 @@ view Page() {
         }
       </tabs.Panel>
     </main>
+    <toasts.ToastList/>
+    <tooltips.Tooltips/>
   </div>
+}
+
+view Bar() {
+  <header class="bar screen-only">
+    <span class="name"><Icon name={icons.sprout}/>"Native Planting Order"</span>
+    <button
+      class="ghost icon"
+      aria-label="Undo"
+      data-tip="Undo"
+      disabled={not state.can_undo}
+      on.click={state.undo()}
+    >
+      <Icon name={icons.undo_2}/>
+    </button>
+    <button
+      class="ghost icon"
+      aria-label="Redo"
+      data-tip="Redo"
+      disabled={not state.can_redo}
+      on.click={state.redo()}
+    >
+      <Icon name={icons.redo_2}/>
+    </button>
+  </header>
 }

@@ -1,11 +1,82 @@
-// The plan that's open, which is saved in the browser.
+// The plan that's open, which is saved in the browser, and its history for Undo.
 import storage
+import extra/undo { History }
+import widgets/toasts
+import ./rules/area { Area }
 import ./rules/plan { Plan }
+import ./rules/species { Species }
 import ./rules/starters
 
-live store = storage.slot("plan", starters.example_plan())
+var history = History<Plan>.new(max_steps: 200)
+
+// Whether the latest step is a slider's drag that's still going on.
+var is_sliding = false
+
+// Undo would erase what another tab has just saved, so that tab's change clears the history.
+live store = storage.slot("plan", starters.example_plan(), on.outside_change: forget_history())
 
 pub live plan = @store.value
 pub live order = @plan.order()
+pub live can_undo = @history.can_undo()
+pub live can_redo = @history.can_redo()
 
-pub fn change(make_change: pure fn(edit Plan)) { @store.change(make_change) }
+fn forget_history() {
+  @history.clear()
+  @is_sliding = false
+}
+
+// Makes a change as one step of the history.
+pub fn change(make_change: pure fn(edit Plan)) {
+  stop_sliding()
+  slide(make_change)
+  stop_sliding()
+}
+
+pub fn change_area(id: Int, make_change: pure fn(edit Area)) {
+  change(plan => plan.change_area(id, make_change))
+}
+
+pub fn change_species(id: Int, make_change: pure fn(edit Species)) {
+  change(plan => plan.change_species(id, make_change))
+}
+
+// Makes a change that shares its step with the others before `stop_sliding`.
+pub fn slide(make_change: pure fn(edit Plan)) {
+  @store.read_again()
+  before = copy @plan
+  @store.change(make_change)
+  if @is_sliding or @plan == before { return }
+  @history.record(before)
+  @is_sliding = true
+}
+
+pub fn stop_sliding() { @is_sliding = false }
+
+// Makes a change that throws work away, and offers to take it back.
+pub fn discard(notice: Str, make_change: pure fn(edit Plan)) {
+  change(make_change)
+  offer_undo(notice, copy @plan)
+}
+
+action offer_undo(notice: Text, after: Plan) {
+  restart if running
+
+  if not await toasts.show_with_button(notice, "Bring it back") { return }
+  if @plan == after {
+    undo()
+  } else {
+    toasts.show("The plan has changed since then. Use Undo to step back.")
+  }
+}
+
+pub fn undo() { travel(is_back: true) }
+
+pub fn redo() { travel(is_back: false) }
+
+fn travel(is_back: Bool) {
+  stop_sliding()
+  @store.read_again()
+  var shown = copy @plan
+  has_moved = if is_back { @history.undo(edit shown) } else { @history.redo(edit shown) }
+  if has_moved { @store.set(shown) }
+}

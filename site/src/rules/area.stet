@@ -39,14 +39,4 @@ pub fn Area.spots(self) -> Int {
 
 pub fn Area.parts_of(self, species: Species) -> Parts { @mix.get(species.id) else 0 }
 
-pub fn Area.with_parts(self, species_id: Int, parts: Parts) -> Area {
-  var changed = self
-  changed.mix[species_id] = parts
-  changed
-}
-
-pub fn Area.without(self, species_id: Int) -> Area {
-  var changed = self
-  changed.mix.retain((id, _) => id != species_id)
-  changed
-}
+pub fn Area.take_out(edit self, species_id: Int) { @mix.retain((id, _) => id != species_id) }

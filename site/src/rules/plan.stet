@@ -48,10 +48,12 @@ pub fn Plan.add_area(edit self, area: Area) -> ignorable Int {
   id
 }
 
-// Replaces the area that has the same id, if it's still there.
-pub fn Plan.update_area(edit self, area: Area) {
-  at = @areas.find_where(it => it.id == area.id) else return
-  @areas[at] = area
+// Changes anything but the area's id. It does nothing if the area has been removed.
+pub fn Plan.change_area(edit self, id: Int, make_change: pure fn(edit Area)) {
+  at = @areas.find_where(it => it.id == id) else return
+  var area = copy @areas[at]
+  make_change(edit area)
+  @areas[at] = Area { ..area, id }
 }
 
 pub fn Plan.remove_area(edit self, id: Int) {
@@ -66,15 +68,17 @@ pub fn Plan.add_species(edit self, species: Species) -> ignorable Int {
   id
 }
 
-// Replaces the species that has the same id, if it's still there.
-pub fn Plan.update_species(edit self, species: Species) {
-  at = @catalogue.find_where(it => it.id == species.id) else return
-  @catalogue[at] = species
+// Changes anything but the species' id. It does nothing if the species has been removed.
+pub fn Plan.change_species(edit self, id: Int, make_change: pure fn(edit Species)) {
+  at = @catalogue.find_where(it => it.id == id) else return
+  var species = copy @catalogue[at]
+  make_change(edit species)
+  @catalogue[at] = Species { ..species, id }
 }
 
 // The species leaves every mix too, since its id may be given to another.
 pub fn Plan.remove_species(edit self, id: Int) {
   at = @catalogue.find_where(it => it.id == id) else return
   _ = @catalogue.remove(at)
-  @areas = @areas.map(area => area.without(id))
+  for area_id in @areas.map(it => it.id) { @change_area(area_id, area => area.take_out(id)) }
 }

@@ -6,12 +6,12 @@ import ../state
 import ./field { Field, Switch }
 import ./words { count }
 
-fn save(area: Area) { state.change(plan => plan.update_area(area)) }
-
 pub view AreaForm(area: Area) {
+  fn change(make_change: pure fn(edit Area)) { state.change_area(area.id, make_change) }
+
   fn rename(typed: Str) {
     name = unicode.trim(typed)
-    if not name.is_empty() { save(Area { ..area, name }) }
+    if not name.is_empty() { change(it => it.name = name) }
   }
 
   <div class="fields">
@@ -20,11 +20,7 @@ pub view AreaForm(area: Area) {
     </label>
     <label>
       "Ground"
-      <select
-        aria-label="Ground"
-        value={area.ground}
-        on.change={save(Area { ..area, ground: value })}
-      >
+      <select aria-label="Ground" value={area.ground} on.change={change(it => it.ground = value)}>
         for ground in Ground.all {
           <option value={ground.name}>{ground.label}</option>
         }
@@ -38,7 +34,7 @@ pub view AreaForm(area: Area) {
         aria-label="Size"
         inputmode="numeric"
         value={area.square_metres}
-        on.change={save(Area { ..area, square_metres: value })}
+        on.change={change(it => it.square_metres = value)}
       />
     </Field>
     <Field
@@ -50,7 +46,7 @@ pub view AreaForm(area: Area) {
         aria-label="Spacing"
         inputmode="decimal"
         value={area.spacing}
-        on.change={save(Area { ..area, spacing: value })}
+        on.change={change(it => it.spacing = value)}
       />
     </Field>
     <Field label="Expected losses" unit="%" hint="Replaced the next winter">
@@ -58,7 +54,7 @@ pub view AreaForm(area: Area) {
         aria-label="Expected losses"
         inputmode="numeric"
         value={area.loss_percent}
-        on.change={save(Area { ..area, loss_percent: value })}
+        on.change={change(it => it.loss_percent = value)}
       />
     </Field>
   </div>
@@ -67,19 +63,19 @@ pub view AreaForm(area: Area) {
       label="Guards"
       hint="For species that get browsed"
       is_on={area.has_guards}
-      on.flip={save(Area { ..area, has_guards: value })}
+      on.flip={change(it => it.has_guards = value)}
     />
     <Switch
       label="Mulch"
       hint="{state.plan.rates.mulch_litres} litres around each plant"
       is_on={area.has_mulch}
-      on.flip={save(Area { ..area, has_mulch: value })}
+      on.flip={change(it => it.has_mulch = value)}
     />
     <Switch
       label="Already sheltered"
       hint="No species has to wait"
       is_on={area.is_sheltered}
-      on.flip={save(Area { ..area, is_sheltered: value })}
+      on.flip={change(it => it.is_sheltered = value)}
     />
   </div>
 }

@@ -16,8 +16,6 @@ const columns = [
   data_table.actions_column("Edit"),
 ]
 
-fn save(species: Species) { state.change(plan => plan.update_species(species)) }
-
 pub view Catalogue() {
   var query = whole_table
   var subject: Subject? = none
@@ -61,14 +59,14 @@ pub view Catalogue() {
             aria-label="Tray size of {species.name}"
             inputmode="numeric"
             value={species.tray_size}
-            on.change={save(Species { ..species, tray_size: value })}
+            on.change={state.change_species(species.id, it => it.tray_size = value)}
           />
           "price" => <input
             class="figure"
             aria-label="Price of {species.name}"
             inputmode="decimal"
             value={species.price}
-            on.change={save(Species { ..species, price: value })}
+            on.change={state.change_species(species.id, it => it.price = value)}
           />
           else => <button
             class="ghost icon screen-only"
@@ -87,12 +85,6 @@ pub view Catalogue() {
 }
 
 view Grounds(species: Species) {
-  fn mark(ground: Ground, is_suited: Bool) {
-    var marked = species
-    marked.mark(ground, is_suited)
-    save(marked)
-  }
-
   <div class="grounds">
     for ground in Ground.all {
       <label>
@@ -100,7 +92,7 @@ view Grounds(species: Species) {
           type="checkbox"
           aria-label="{species.name} suits {ground.name} ground"
           checked={species.suits(ground)}
-          on.change={mark(ground, checked)}
+          on.change={state.change_species(species.id, it => it.mark(ground, checked))}
         />
         {ground.label}
       </label>

@@ -14,7 +14,7 @@ import ./words { count }
 const first_parts = 10
 
 fn set_parts(area: Area, species: Species, parts: Parts) {
-  state.change(plan => plan.update_area(area.with_parts(species.id, parts)))
+  state.change_area(area.id, it => it.mix[species.id] = parts)
 }
 
 pub view Mix(area: Area) {
@@ -22,8 +22,8 @@ pub view Mix(area: Area) {
   live suggested = starters.suggested_mix(area.ground, state.plan.catalogue)
 
   fn use_suggested() {
-    changed = Area { ..area, mix: @suggested }
-    state.change(plan => plan.update_area(changed))
+    mix = copy @suggested
+    state.change_area(area.id, it => it.mix = copy mix)
   }
 
   <header class="sheet-head mix-head">
@@ -69,7 +69,9 @@ view MixRow(area: Area, species: Species, allocation: Allocation?) {
         min="0"
         max="100"
         value={parts}
-        on.input={set_parts(area, species, value)}
+        on.input={state.slide(plan => plan.change_area(area.id, it => it.mix[species.id] = value))}
+        on.change={state.stop_sliding()}
+        on.blur={state.stop_sliding()}
       />
       <input
         class="parts"
@@ -89,7 +91,7 @@ view MixRow(area: Area, species: Species, allocation: Allocation?) {
     <button
       class="ghost icon screen-only"
       aria-label="Take {species.name} out of the mix"
-      on.click={state.change(plan => plan.update_area(area.without(species.id)))}
+      on.click={state.change_area(area.id, it => it.take_out(species.id))}
     >
       <Icon name={icons.x}/>
     </button>

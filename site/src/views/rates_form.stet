@@ -4,8 +4,6 @@ import ../rules/rates { Rates }
 import ../state
 import ./field { Field, Switch }
 
-fn save(rates: Rates) { state.change(plan => plan.rates = rates) }
-
 pub view RatesForm() {
   <div class="stack">
     <Group title="Supplies" note="Enter prices without GST. Plants' prices are under Species.">
@@ -30,7 +28,7 @@ view Supplies(rates: Rates) {
       aria-label="Guard and stake"
       inputmode="decimal"
       value={rates.guard_price}
-      on.change={save(Rates { ..rates, guard_price: value })}
+      on.change={state.change(plan => plan.rates.guard_price = value)}
     />
   </Field>
   <Field label="Mulch price" unit="$" hint="For a cubic metre, bought in tenths">
@@ -38,7 +36,7 @@ view Supplies(rates: Rates) {
       aria-label="Mulch price"
       inputmode="decimal"
       value={rates.mulch_price_per_cubic_metre}
-      on.change={save(Rates { ..rates, mulch_price_per_cubic_metre: value })}
+      on.change={state.change(plan => plan.rates.mulch_price_per_cubic_metre = value)}
     />
   </Field>
   <Field label="Mulch for a plant" unit="litres" hint="A bucket holds about 10">
@@ -46,7 +44,7 @@ view Supplies(rates: Rates) {
       aria-label="Mulch for a plant"
       inputmode="numeric"
       value={rates.mulch_litres}
-      on.change={save(Rates { ..rates, mulch_litres: value })}
+      on.change={state.change(plan => plan.rates.mulch_litres = value)}
     />
   </Field>
   <Field label="Delivery" unit="$" hint="For each year that has an order">
@@ -54,7 +52,7 @@ view Supplies(rates: Rates) {
       aria-label="Delivery"
       inputmode="decimal"
       value={rates.delivery_price}
-      on.change={save(Rates { ..rates, delivery_price: value })}
+      on.change={state.change(plan => plan.rates.delivery_price = value)}
     />
   </Field>
   <Field label="Contingency" unit="%" hint="For price rises and surprises">
@@ -62,14 +60,14 @@ view Supplies(rates: Rates) {
       aria-label="Contingency"
       inputmode="numeric"
       value={rates.contingency_percent}
-      on.change={save(Rates { ..rates, contingency_percent: value })}
+      on.change={state.change(plan => plan.rates.contingency_percent = value)}
     />
   </Field>
   <Switch
     label="Add GST at {gst_percent}%"
     hint="Leave it off if you claim GST back"
     is_on={rates.adds_gst}
-    on.flip={save(Rates { ..rates, adds_gst: value })}
+    on.flip={state.change(plan => plan.rates.adds_gst = value)}
   />
 }
 
@@ -79,7 +77,7 @@ view Volunteers(rates: Rates) {
       aria-label="Planting"
       inputmode="numeric"
       value={rates.planting_minutes}
-      on.change={save(Rates { ..rates, planting_minutes: value })}
+      on.change={state.change(plan => plan.rates.planting_minutes = value)}
     />
   </Field>
   <Field label="Guarding" unit="minutes" hint="For each new guard">
@@ -87,7 +85,7 @@ view Volunteers(rates: Rates) {
       aria-label="Guarding"
       inputmode="numeric"
       value={rates.guard_minutes}
-      on.change={save(Rates { ..rates, guard_minutes: value })}
+      on.change={state.change(plan => plan.rates.guard_minutes = value)}
     />
   </Field>
   <Field label="Mulching" unit="minutes" hint="For each plant that's mulched">
@@ -95,7 +93,7 @@ view Volunteers(rates: Rates) {
       aria-label="Mulching"
       inputmode="numeric"
       value={rates.mulch_minutes}
-      on.change={save(Rates { ..rates, mulch_minutes: value })}
+      on.change={state.change(plan => plan.rates.mulch_minutes = value)}
     />
   </Field>
   <Field label="Weeding" unit="minutes" hint="For each planted spot, every year">
@@ -103,7 +101,7 @@ view Volunteers(rates: Rates) {
       aria-label="Weeding"
       inputmode="numeric"
       value={rates.weeding_minutes}
-      on.change={save(Rates { ..rates, weeding_minutes: value })}
+      on.change={state.change(plan => plan.rates.weeding_minutes = value)}
     />
   </Field>
   <Field label="Crew" unit="people" hint="How many come on a planting day">
@@ -111,7 +109,7 @@ view Volunteers(rates: Rates) {
       aria-label="Crew"
       inputmode="numeric"
       value={rates.crew_size}
-      on.change={save(Rates { ..rates, crew_size: value })}
+      on.change={state.change(plan => plan.rates.crew_size = value)}
     />
   </Field>
   <Field label="Planting day" unit="hours" hint="How long they stay">
@@ -119,7 +117,7 @@ view Volunteers(rates: Rates) {
       aria-label="Planting day"
       inputmode="numeric"
       value={rates.day_hours}
-      on.change={save(Rates { ..rates, day_hours: value })}
+      on.change={state.change(plan => plan.rates.day_hours = value)}
     />
   </Field>
   <Field label="Value of an hour" unit="$" hint="Your funder may set this">
@@ -127,7 +125,7 @@ view Volunteers(rates: Rates) {
       aria-label="Value of an hour"
       inputmode="decimal"
       value={rates.hour_value}
-      on.change={save(Rates { ..rates, hour_value: value })}
+      on.change={state.change(plan => plan.rates.hour_value = value)}
     />
   </Field>
 }

@@ -21,6 +21,10 @@ fn add(area: Area) {
   Window.focus("area-name")
 }
 
+fn remove(area: Area) {
+  state.discard("Removed {area.name}.", plan => plan.remove_area(area.id))
+}
+
 pub view Site() {
   <div class="site">
     <div class="areas">
@@ -79,7 +83,7 @@ view AreaSheet(area: Area) {
       <button class="ghost screen-only" on.click={add(Area { ..area, name: "{area.name} (copy)" })}>
         <Icon name={icons.copy_plus}/>"Duplicate"
       </button>
-      <button class="ghost screen-only" on.click={state.change(plan => plan.remove_area(area.id))}>
+      <button class="ghost screen-only" on.click={remove(area)}>
         <Icon name={icons.trash_2}/>"Remove area"
       </button>
     </header>

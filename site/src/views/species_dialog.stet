@@ -35,14 +35,18 @@ pub view SpeciesDialog(subject: Subject, on.close) {
     if @problem is not none { return }
     is_new = subject is :new
     state.change(plan => {
-      if is_new { plan.add_species(species) } else { plan.update_species(species) }
+      if is_new {
+        plan.add_species(species)
+      } else {
+        plan.change_species(species.id, it => it = copy species)
+      }
     })
 
     on.close()
   }
 
   fn remove(species: Species) {
-    state.change(plan => plan.remove_species(species.id))
+    state.discard("Removed {species.name} from the plan.", plan => plan.remove_species(species.id))
     on.close()
   }
 

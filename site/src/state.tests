@@ -1,0 +1,75 @@
+import json
+import test_tabs { BrowserTab, css, open_tab }
+import ./page_helpers { enter, headline, open_small_plan }
+import ./rules/fixtures
+
+with test_tabs
+
+test "changes are undone and redone one at a time" {
+  tab = open_small_plan()
+  expect tab.is_disabled("Undo")
+  enter(tab, "Size", "50")
+  enter(tab, "Spacing", "2")
+  tab.click("Undo")
+  expect tab.is_visible("Gives 50 planting spots")
+  tab.press("control+z")
+  expect tab.value("Size") == "100" and tab.is_disabled("Undo")
+  tab.click("Redo")
+  tab.reload()
+  expect tab.value("Size") == "50"
+}
+
+fn drag_slider(tab: BrowserTab, stops: [F64]) {
+  tab.point_at("Share of Sedge", stops[0], 8)
+  tab.pointer_down()
+  for x in stops { tab.point_at("Share of Sedge", x, 8) }
+  tab.pointer_up()
+}
+
+test "each drag of a slider is one step" {
+  tab = open_small_plan()
+  drag_slider(tab, [30, 50, 70])
+  after_first = tab.value("Parts of Sedge")
+  drag_slider(tab, [120, 140, 160])
+  expect after_first != "2" and after_first != tab.value("Parts of Sedge")
+  tab.click("Undo")
+  expect tab.value("Parts of Sedge") == after_first
+  tab.click("Undo")
+  expect tab.value("Parts of Sedge") == "2"
+}
+
+test "the area that was removed last can be brought back" {
+  tab = open_small_plan()
+  tab.click("Remove area")
+  tab.click("Remove area")
+  tab.click("Bring it back")
+  expect tab.texts(css(".area b")) == ["Bank"]
+}
+
+test "bringing something back never undoes a later change instead" {
+  tab = open_small_plan()
+  tab.click("Remove area")
+  enter(tab, "Size", "450")
+  tab.click("Bring it back")
+  expect tab.value("Size") == "450"
+  expect tab.is_visible("The plan has changed since then. Use Undo to step back.")
+}
+
+test "two tabs keep each other's changes, and neither can undo the other's" {
+  first = open_small_plan()
+  second = open_tab("/")
+  first.type("Size", "400")
+  enter(second, "Spacing", "2")
+  first.press_in("Size", "enter")
+  expect first.is_visible("Gives 100 planting spots") and headline(first) == headline(second)
+  expect second.is_disabled("Undo")
+}
+
+test "a change that this tab hasn't heard of yet isn't overwritten" {
+  tab = open_small_plan()
+  elsewhere =
+    json.encode(fixtures.small_plan()).replace(`"square_metres":100`, `"square_metres":400`)
+  tab.store(:local, "plan", elsewhere, is_heard: false)
+  enter(tab, "Spacing", "2")
+  expect tab.value("Size") == "400"
+}
