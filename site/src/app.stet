@@ -8,6 +8,7 @@ import ./views/budget_sheet { BudgetSheet }
 import ./views/catalogue { Catalogue }
 import ./views/drop_off { DropOff }
 import ./views/nursery_sheet { NurserySheet }
+import ./views/plan_menu { PlanDialogs, PlanMenu }
 import ./views/rates_form { RatesForm }
 import ./views/site { Site }
 import ./views/summary { Summary }
@@ -67,6 +68,7 @@ view Page() {
         }
       </tabs.Panel>
     </main>
+    <PlanDialogs/>
     <toasts.ToastList/>
     <tooltips.Tooltips/>
   </div>
@@ -93,5 +95,6 @@ view Bar() {
     >
       <Icon name={icons.redo_2}/>
     </button>
+    <PlanMenu/>
   </header>
 }

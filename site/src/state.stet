@@ -17,6 +17,8 @@ live store = storage.slot("plan", starters.example_plan(), on.outside_change: fo
 
 pub live plan = @store.value
 pub live order = @plan.order()
+pub live is_example = @plan.name == starters.example_plan().name
+pub live is_unreadable = @store.is_unreadable
 pub live can_undo = @history.can_undo()
 pub live can_redo = @history.can_redo()
 

@@ -25,14 +25,14 @@ test "a new species doesn't inherit the shares of one that was removed" {
 }
 
 test "each suggested mix adds up to 100, and has enough shelter" {
-  var plan = empty_plan()
+  var plan = empty_plan("New")
   for ground in Ground.all { plan.add_area(new_area(ground, plan)) }
   expect plan.areas.map(area => area.mix.values().sum()) == [100, 100, 100]
   expect plan.order().plantings.map(it => it.is_short_of_shelter()) == [false, false, false]
 }
 
 test "a species that's been marked as unsuited isn't suggested" {
-  var purei = copy empty_plan().catalogue[0]
+  var purei = copy empty_plan("New").catalogue[0]
   expect suggested_mix(:wet, [purei]).size == 1
   purei.mark(:wet, false)
   expect suggested_mix(:wet, [purei]).size == 0

@@ -50,8 +50,8 @@ fn Native.species(self) -> Species {
   }
 }
 
-pub fn empty_plan() -> Plan {
-  var plan = Plan("New planting")
+pub fn empty_plan(name: Str) -> Plan {
+  var plan = Plan(name)
   for native in Native.all { plan.add_species(native.species()) }
   plan
 }
@@ -95,8 +95,7 @@ pub fn new_area(ground: Ground, plan: Plan) -> Area {
 }
 
 pub fn example_plan() -> Plan {
-  var plan = empty_plan()
-  plan.name = "Example: Waiiti Stream"
+  var plan = empty_plan("Example: Waiiti Stream")
   plan.add_area(Area { ..new_area(:wet, plan), name: "Stream edge", square_metres: 320 })
   plan.add_area(Area { ..new_area(:dry, plan), name: "Upper bank", square_metres: 900 })
   plan.add_area(Area { ..new_area(:exposed, plan), name: "Windy terrace", square_metres: 450 })

@@ -6,8 +6,8 @@
   margin-bottom: 0.75rem;
 }
 
-hgroup { flex: 1 1 16rem; min-width: 0; }
-hgroup p { color: var(--muted-foreground); }
+.about { display: flex; flex: 1 1 16rem; flex-wrap: wrap; align-items: center; gap: 0.25rem 1rem; }
+.title { display: flex; flex: 100%; align-items: center; gap: 0.5rem; }
 h1 { font-size: clamp(1.6rem, 3.2vw, 2.3rem); line-height: 1.15; overflow-wrap: anywhere; }
 
 .figures { display: flex; flex-wrap: wrap; gap: 0.5rem clamp(1rem, 3.5vw, 2.75rem); margin: 0; }
@@ -21,4 +21,4 @@ dt + dd {
 }
 
 .cost dt + dd { color: var(--primary-text); }
-.left-out { margin-bottom: 0.5rem; }
+.alert { margin-bottom: 0.5rem; }

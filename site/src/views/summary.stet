@@ -1,7 +1,9 @@
 // The plan's name and its headline figures, which top every screen and every printout.
+import icons { Icon }
 import ../rules/budget
 import ../rules/species { Year }
 import ../state
+import ./plan_menu
 import ./words { count, dollars }
 
 live cost = budget.three_year_cost(state.order, state.plan.rates)
@@ -11,13 +13,28 @@ pub view Summary() {
   order = state.order
 
   <header class="summary">
-    <hgroup>
-      <h1>{state.plan.name}</h1>
-      <p>
+    <div class="about">
+      <div class="title">
+        <h1>{state.plan.name}</h1>
+        <button
+          class="ghost icon screen-only"
+          aria-label="Rename the plan"
+          data-tip="Rename"
+          on.click={plan_menu.ask_for_name()}
+        >
+          <Icon name={icons.pencil}/>
+        </button>
+      </div>
+      <span class="muted">
         "{count(order.spots(), "planting spot", "planting spots")} on "
         "{order.square_metres().with_commas()} m²"
-      </p>
-    </hgroup>
+      </span>
+      if state.is_example {
+        <button class="primary small screen-only" on.click={plan_menu.ask_for_new_plan()}>
+          "Start your own plan"
+        </button>
+      }
+    </div>
     <dl class="figures">
       <div class="cost">
         <dt>"Three-year cost"</dt>
@@ -38,8 +55,13 @@ pub view Summary() {
       </div>
     </dl>
   </header>
+  if state.is_unreadable {
+    <p class="alert warning" role="alert">
+      "The plan saved in this browser couldn't be read, so this is the example."
+    </p>
+  }
   for area in order.unplanted {
-    <p class="alert danger left-out" role="alert">
+    <p class="alert danger" role="alert">
       "These figures leave out {area.name}, because its mix has no species for {area.ground.name} ground."
     </p>
   }

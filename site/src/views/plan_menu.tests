@@ -1,0 +1,58 @@
+import test_tabs { BrowserTab, css, open_tab }
+import ../page_helpers { enter, headline, open_small_plan }
+
+with test_tabs
+
+fn open_file(tab: BrowserTab, contents: [u8]) {
+  tab.add_file("plan.json", "application/json", contents)
+  tab.click("Plan")
+  tab.click("Open a file…")
+  tab.drop_files(css(".drop-zone"), ["plan.json"])
+}
+
+test "a visitor can leave the example and get a figure of her own" {
+  tab = open_tab("/")
+  tab.click("Start your own plan")
+  expect tab.is_disabled("Start")
+  enter(tab, "Site or project name", "Ōpāwaho")
+  expect tab.texts(css("h1")) == ["Ōpāwaho"] and headline(tab)[0] == "$0.00"
+  tab.click("Add wet area")
+  expect tab.is_visible("200 planting spots on 200 m²")
+  expect not tab.is_visible("Start your own plan")
+}
+
+test "a plan is saved to a file, and opened in another browser" {
+  tab = open_small_plan()
+  tab.click("Rename the plan")
+  enter(tab, "Site or project name", "Lower reach")
+  tab.click("Plan")
+  tab.click("Save to a file")
+  expect tab.downloads()[0].name == "Lower reach.json"
+  other = open_tab("/", browser: "phone")
+  open_file(other, tab.downloads()[0].body)
+  expect other.texts(css("h1")) == ["Lower reach"] and headline(other) == ["$1,882.27", "352", "60"]
+}
+
+test "a file that isn't a plan is refused" {
+  tab = open_small_plan()
+  open_file(tab, `{"name":"some-package"}`)
+  expect tab.has_text(css("dialog"), "That isn't a saved plan")
+  tab.click("Cancel")
+  expect headline(tab)[0] == "$1,882.27"
+}
+
+test "a plan that's replaced can be brought back" {
+  tab = open_small_plan()
+  tab.click("Plan")
+  tab.click("Open the example")
+  expect tab.texts(css("h1")) == ["Example: Waiiti Stream"]
+  tab.click("Bring it back")
+  expect tab.texts(css("h1")) == ["Small stream"]
+}
+
+test "the page says so if what was saved can't be read" {
+  tab = open_tab("/")
+  tab.store(:local, "plan", "\{")
+  tab.reload()
+  expect tab.is_visible("The plan saved in this browser couldn't be read, so this is the example.")
+}
