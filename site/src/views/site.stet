@@ -5,6 +5,7 @@ import ../rules/species { Ground }
 import ../rules/starters
 import ../state
 import ./area_form { AreaForm }
+import ./bank { Bank }
 import ./marks { GroundIcon, MixBar }
 import ./mix { Mix }
 import ./words { count }
@@ -26,6 +27,7 @@ fn remove(area: Area) {
 }
 
 pub view Site() {
+  <Bank open_id={@open_area?.id} on.choose={@chosen_id = value}/>
   <div class="site">
     <div class="areas">
       for area in state.plan.areas { <AreaCard area={area}/> }
