@@ -2,12 +2,12 @@
 import ./species { Ground, Species }
 
 pub type SquareMetres = Int
-  where 1 <= it <= 10_000_000, "Enter a whole number from 1 to 10,000,000."
+  where 1 <= it <= 10_000_000, "must be a whole number from 1 to 10,000,000"
 
 pub type Metres = Decimal(2)
-pub type Spacing = Metres where 0.2 <= it <= 10, "Enter a spacing from 0.2 to 10 metres."
-pub type Percent = Int where 0 <= it <= 100, "Enter a whole number from 0 to 100."
-pub type Parts = Int where 0 <= it <= 100, "Enter a whole number from 0 to 100."
+pub type Spacing = Metres where 0.2 <= it <= 10, "must be from 0.2 to 10 metres"
+pub type Percent = Int where 0 <= it <= 100, "must be a whole number from 0 to 100"
+pub type Parts = Int where 0 <= it <= 100, "must be a whole number from 0 to 100"
 
 pub data Area {
   key id: Int,

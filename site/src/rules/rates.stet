@@ -2,10 +2,10 @@
 import ./area { Percent }
 import ./species { Price }
 
-pub type Minutes = Int where 0 <= it <= 120, "Enter a whole number from 0 to 120."
-pub type Litres = Int where 0 <= it <= 500, "Enter a whole number from 0 to 500."
-pub type CrewSize = Int where 1 <= it <= 1000, "Enter a whole number from 1 to 1,000."
-pub type DayLength = Int where 1 <= it <= 12, "Enter a whole number from 1 to 12."
+pub type Minutes = Int where 0 <= it <= 120, "must be a whole number from 0 to 120"
+pub type Litres = Int where 0 <= it <= 500, "must be a whole number from 0 to 500"
+pub type CrewSize = Int where 1 <= it <= 1000, "must be a whole number from 1 to 1,000"
+pub type DayLength = Int where 1 <= it <= 12, "must be a whole number from 1 to 12"
 
 pub data Rates {
   guard_price: Price = 1.60,

@@ -2,8 +2,8 @@
 import fields
 
 pub type Nzd = Decimal(2)
-pub type Price = Nzd where 0 <= it <= 10_000, "Enter a price from $0 to $10,000."
-pub type TraySize = Int where 1 <= it <= 500, "Enter a whole number from 1 to 500."
+pub type Price = Nzd where 0 <= it <= 10_000, "must be from $0 to $10,000"
+pub type TraySize = Int where 1 <= it <= 500, "must be a whole number from 1 to 500"
 
 pub table Ground | label: Str | description: Str {
   wet            | "Wet"      | "Floods, or stays boggy in winter"

@@ -3,7 +3,7 @@ import unicode
 import ../rules/area { Area }
 import ../rules/species { Ground }
 import ../state
-import ./field { Field, Switch }
+import ./field { NumberField, Switch }
 import ./words { count }
 
 pub view AreaForm(area: Area) {
@@ -29,34 +29,27 @@ pub view AreaForm(area: Area) {
     </label>
   </div>
   <div class="fields">
-    <Field label="Size" unit="m²" hint="Its length times its width">
-      <input
-        aria-label="Size"
-        inputmode="numeric"
-        value={area.square_metres}
-        on.change={change(it => it.square_metres = value)}
-      />
-    </Field>
-    <Field
+    <NumberField
+      label="Size"
+      unit="m²"
+      hint="Its length times its width"
+      number={area.square_metres}
+      on.enter={change(it => it.square_metres = value)}
+    />
+    <NumberField
       label="Spacing"
       unit="m"
       hint="Gives {count(area.spots(), "planting spot", "planting spots")}"
-    >
-      <input
-        aria-label="Spacing"
-        inputmode="decimal"
-        value={area.spacing}
-        on.change={change(it => it.spacing = value)}
-      />
-    </Field>
-    <Field label="Expected losses" unit="%" hint="Replaced the next winter">
-      <input
-        aria-label="Expected losses"
-        inputmode="numeric"
-        value={area.loss_percent}
-        on.change={change(it => it.loss_percent = value)}
-      />
-    </Field>
+      number={area.spacing}
+      on.enter={change(it => it.spacing = value)}
+    />
+    <NumberField
+      label="Expected losses"
+      unit="%"
+      hint="Replaced the next winter"
+      number={area.loss_percent}
+      on.enter={change(it => it.loss_percent = value)}
+    />
   </div>
   <div class="fields">
     <Switch

@@ -3,6 +3,7 @@ import icons { Icon }
 import extra/data_table
 import ../rules/species { Ground, Species }
 import ../state
+import ./field { NumberInput }
 import ./marks { SpeciesName }
 import ./species_dialog { SpeciesDialog, Subject }
 import ./tables { text_column, whole_table }
@@ -54,19 +55,17 @@ pub view Catalogue() {
           } else {
             <span class="muted">"Not needed"</span>
           }
-          "tray_size" => <input
+          "tray_size" => <NumberInput
             class="figure"
-            aria-label="Tray size of {species.name}"
-            inputmode="numeric"
-            value={species.tray_size}
-            on.change={state.change_species(species.id, it => it.tray_size = value)}
+            label="Tray size of {species.name}"
+            number={species.tray_size}
+            on.enter={state.change_species(species.id, it => it.tray_size = value)}
           />
-          "price" => <input
+          "price" => <NumberInput
             class="figure"
-            aria-label="Price of {species.name}"
-            inputmode="decimal"
-            value={species.price}
-            on.change={state.change_species(species.id, it => it.price = value)}
+            label="Price of {species.name}"
+            number={species.price}
+            on.enter={state.change_species(species.id, it => it.price = value)}
           />
           else => <button
             class="ghost icon screen-only"

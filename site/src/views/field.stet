@@ -1,11 +1,37 @@
 // The controls that the forms share.
+import json { Json }
+import widgets/toasts
+import ./entry { read_number }
 
-// A label for the input in `children`, with its unit beside it and a hint below.
-pub view Field(label: Str, unit: Str, hint: Str = "", children: view()) {
+// A number that's taken at Enter or on leaving. If it's refused, the old one comes back.
+pub view NumberInput<T: Json + Shown + Owned + Copy>(label: Str, number: T, on.enter: T, ...input) {
+  fn enter(typed: Str) {
+    entered = read_number<T>(typed) catch refused {
+      toasts.show("{label} {refused.reason}, so it's still {number}.", kind: :error, duration: 8s)
+      return
+    }
+
+    on.enter(entered)
+  }
+
+  <input aria-label={label} inputmode="decimal" value="{number}" on.change={enter(value)} .../>
+}
+
+pub view NumberField<T: Json + Shown + Owned + Copy>(
+  label: Str,
+  unit: Str,
+  hint: Str,
+  number: T,
+  on.enter: T,
+) {
   <label>
     {label}
-    <span class="input">children()<span class="muted">{unit}</span></span>
-    if not hint.is_empty() { <small>{hint}</small> }
+    <span class="input">
+      if unit == "$" { <span class="muted">{unit}</span> }
+      <NumberInput label={label} number={number} on.enter={on.enter(value)}/>
+      if unit != "$" { <span class="muted">{unit}</span> }
+    </span>
+    <small>{hint}</small>
   </label>
 }
 

@@ -7,6 +7,7 @@ import ../rules/planting { Allocation, Planting }
 import ../rules/species { Species }
 import ../rules/starters
 import ../state
+import ./field { NumberInput }
 import ./marks { SpeciesName }
 import ./words { count }
 
@@ -73,12 +74,11 @@ view MixRow(area: Area, species: Species, allocation: Allocation?) {
         on.change={state.stop_sliding()}
         on.blur={state.stop_sliding()}
       />
-      <input
+      <NumberInput
         class="parts"
-        aria-label="Parts of {species.name}"
-        inputmode="numeric"
-        value={parts}
-        on.change={set_parts(area, species, value)}
+        label="Parts of {species.name}"
+        number={parts}
+        on.enter={set_parts(area, species, value)}
       />
       spots = allocation?.spots else 0
       <span class="plants">

@@ -28,6 +28,13 @@ test "an entry that makes no sense changes nothing" {
   expect tab.stored(:local, "plan") == before
 }
 
+test "a number that's refused says what's allowed, and the old one comes back" {
+  tab = open_small_plan()
+  enter(tab, "Spacing", "150")
+  expect tab.is_visible("Spacing must be from 0.2 to 10 metres, so it's still 1.00.")
+  expect tab.value("Spacing") == "1.00"
+}
+
 test "what's being typed stays with its own area when another is chosen" {
   tab = open_small_plan()
   tab.type("Size", "50")

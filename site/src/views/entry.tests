@@ -1,0 +1,15 @@
+import ../rules/area { Spacing, SquareMetres }
+import ../rules/species { Price }
+
+fn outcome<T: Json + Owned + Shown>(typed: Str) -> Text {
+  number = read_number<T>(typed) catch refused { return refused.reason }
+  "{number}"
+}
+
+expect outcome<SquareMetres>(" 1,200 ") == "1200"
+expect outcome<SquareMetres>("12.5") == "must be a whole number"
+expect outcome<Spacing>(".5") == "0.50"
+expect outcome<Spacing>("0") == "must be from 0.2 to 10 metres"
+expect outcome<Price>("$3.10") == "3.10"
+expect outcome<Price>("3.105") == "must have at most 2 digits after the point"
+expect outcome<Price>(each("1,5", "0,500", "", "lots")) == "must be a number, such as 12 or 1.5"
