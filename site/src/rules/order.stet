@@ -85,3 +85,7 @@ pub fn Order.ordered(self, year: Year) -> Int { @purchases.sum(it => it.batch(ye
 pub fn Order.assigned(self, year: Year) -> Int { @purchases.sum(it => it.batch(year).assigned) }
 
 pub fn Order.spare(self, year: Year) -> Int { @purchases.sum(it => it.batch(year).spare) }
+
+pub fn Order.held_over(self, year: Year) -> Int { @purchases.sum(it => it.batch(year).held_over) }
+
+pub fn Order.in_hand(self, year: Year) -> Int { @purchases.sum(it => it.batch(year).in_hand) }

@@ -53,7 +53,7 @@ pub fn cost_lines(order: Order, rates: Rates) -> List<Line> {
 pub fn quantity_lines(order: Order, rates: Rates) -> List<Line> {
   allocations = order.plantings.flat_map(it => it.allocations)
   mulch = Year.all.map(year => budget.mulch(order, year, rates))
-  [
+  var lines: List<Line> = [
     count_line(
       "Plants for new spots",
       Year.all.map(year => allocations.sum(it => it.new_plants(year))),
@@ -63,6 +63,17 @@ pub fn quantity_lines(order: Order, rates: Rates) -> List<Line> {
       Year.all.map(year => allocations.sum(it => it.replacements(year))),
     ),
     count_line("Spare plants", Year.all.map(year => order.spare(year))),
+  ]
+  if Year.all.any(year => order.held_over(year) > 0) {
+    lines.push(
+      count_line("Held over for a later year", Year.all.map(year => order.held_over(year)))
+    )
+    lines.push(
+      count_line("Less those held from last year", Year.all.map(year => -order.in_hand(year)))
+    )
+  }
+
+  lines + [
     count_line("Plants ordered", Year.all.map(year => order.ordered(year)), weight: :sum),
     count_line("Guards", Year.all.map(year => budget.guards(order, year))),
     line("Mulch", (mulch + [mulch.sum()]).map(it => "{it} m³"), :item),

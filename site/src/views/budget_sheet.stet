@@ -60,6 +60,9 @@ view Assumptions() {
       <li>
         "Losses are replaced the next winter, in the same guards. Those after year 3 aren't costed."
       </li>
+      if state.plan.holds_leftovers {
+        <li>"Leftovers that a later year needs are potted on, and all of them survive."</li>
+      }
     </ul>
   </section>
 }

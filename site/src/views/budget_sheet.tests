@@ -37,3 +37,19 @@ test "the budget shows the figures that were worked out by hand" {
   expect tab.texts(css(".assumptions li"))[1]
     == "Bank: 200 m² of dry ground, planted 1.50 m apart, where 20% of each year's plants are lost."
 }
+
+test "each year's plants still add up when leftovers are held" {
+  tab = open_small_plan()
+  tab.click("Nursery order")
+  tab.click("Hold leftovers for later years")
+  tab.click("Budget")
+  expect rows(tab, "quantities")[..6] == [
+    "Plants for new spots | 162 | 26 | 0 | 188",
+    "Replacements for losses | 0 | 24 | 11 | 35",
+    "Spare plants | 5 | 8 | 0 | 13",
+    "Held over for a later year | 9 | 11 | 0 | 20",
+    "Less those held from last year | 0 | -9 | -11 | -20",
+    "Plants ordered | 176 | 60 | 0 | 236",
+  ]
+  expect tab.has_text(css(".assumptions"), "all of them survive")
+}

@@ -26,6 +26,10 @@ pub fn spreadsheet(order: Order) -> Text {
     }
   }
 
+  for area in order.unplanted {
+    sheet.write_row(["This order leaves out {area.name}, which has no suited species."])
+  }
+
   // Excel garbles macrons unless the file begins with a byte-order mark.
   "\u{feff}{sheet.take_text()}"
 }

@@ -59,3 +59,11 @@ test "a plan with no areas has nothing to order" {
   tab.click("Nursery order")
   expect tab.has_text(css("#order-1"), "There's nothing to order this year.")
 }
+
+test "the spreadsheet names an area that's left out" {
+  tab = open_small_plan()
+  tab.click("Add dry area")
+  tab.click("Nursery order")
+  tab.click("Download CSV")
+  expect tab.downloads()[0].text().contains("This order leaves out Dry area 1")
+}
