@@ -12,7 +12,10 @@
 }
 
 @media screen {
-  html, body, .top { background: light-dark(#f6f4ec, #141815); }
+  html, body, .top { background: light-dark(#f6f4ec, #110f0d); }
+
+  /* A control that gets the focus isn't left under the figures that stay at the top. */
+  .panel :is(input, select, button) { scroll-margin-top: 12rem; }
 }
 
 h1, h2, h3 { margin: 0; font-family: var(--font-heading); letter-spacing: 0; }
@@ -53,5 +56,7 @@ tr:has(.grand-total) { --row-background: var(--selected); font-weight: 700; }
   * { print-color-adjust: exact; }
   .screen-only { display: none !important; }
   .sheet { display: block; padding: 0; border: 0; }
+  .sheet td { height: 1.65rem; padding-block: 0.15rem; }
+  .sheet tr { height: auto; }
   .sheet > * + * { margin-top: 1rem; }
 }

@@ -28,6 +28,15 @@
   .top { position: sticky; top: 0; z-index: 5; }
 }
 
+@media (max-width: 34rem) {
+  .top :global([role="tablist"]) { display: grid; grid-template-columns: repeat(3, 1fr); gap: 0; }
+  .top :global([role="tab"]) { justify-content: center; }
+}
+
+@media (max-width: 23rem) {
+  .name { font-size: 0.85rem; }
+}
+
 @media print {
   .top, .panel { padding: 0; }
 }

@@ -3,6 +3,7 @@ import widgets/shortcuts
 import widgets/tabs
 import widgets/toasts
 import widgets/tooltips
+import ./screens { Screen }
 import ./state
 import ./views/budget_sheet { BudgetSheet }
 import ./views/catalogue { Catalogue }
@@ -13,15 +14,6 @@ import ./views/rates_form { RatesForm }
 import ./views/site { Site }
 import ./views/summary { Summary }
 
-table Screen | label: Str {
-  site       | "Site"
-  species    | "Species"
-  rates      | "Rates"
-  nursery    | "Nursery order"
-  drop_off   | "Drop-off lists"
-  budget     | "Budget"
-}
-
 type Command = undo | redo
 
 const commands = [
@@ -29,7 +21,6 @@ const commands = [
   shortcuts.Command { id: Command.redo, label: "Redo", keys: "mod+shift+z" },
 ]
 
-var screen = Screen.site
 var listener = shortcuts.Listener()
 
 fn press(key: KeyEvent) {
@@ -51,14 +42,14 @@ view Page() {
           class="screen-only"
           aria-label="Parts of the plan"
           items={Screen.all}
-          selected={@screen}
-          on.select={@screen = value}
+          selected={screens.current}
+          on.select={screens.show(value)}
         >
           view label(item) { {item.label} }
         </tabs.Tabs>
       </div>
       <tabs.Panel id="screens" class="panel">
-        match @screen {
+        match screens.current {
           :site => <Site/>
           :species => <Catalogue/>
           :rates => <RatesForm/>
@@ -75,7 +66,7 @@ view Page() {
 }
 
 view Bar() {
-  <header class="bar screen-only">
+  <header id="bar" class="bar screen-only">
     <span class="name"><Icon name={icons.sprout}/>"Native Planting Order"</span>
     <button
       class="ghost icon"

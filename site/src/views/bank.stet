@@ -16,6 +16,7 @@ var year = grown_year
 live areas = state.plan.areas.sorted_by(it => Int(it.ground))
 
 live caption = match Year.all.first_where(it => it.number == @year) {
+  none if state.order.spots() == 0 => "Your plants will appear here."
   none => "An impression of your mixes, once they've grown."
   some(season) => {
     allocations = state.order.plantings.flat_map(it => it.allocations)

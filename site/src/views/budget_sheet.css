@@ -1,5 +1,6 @@
 /* The three tables' years line up with each other. */
 .lines :global(th:not(:first-child)) { width: 15%; }
+.lines :global(th:first-child) { color: var(--foreground); font: 700 1.15rem var(--font-heading); }
 .lines :global(td:last-child) { font-weight: 600; }
 .lines, .assumptions { break-inside: avoid; }
 

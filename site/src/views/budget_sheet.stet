@@ -30,11 +30,12 @@ view Lines(id: HtmlName, title: Str, lines: List<Line>) {
     data_table.column("first", "Year 1", sortable: false, numeric: true),
     data_table.column("second", "Year 2", sortable: false, numeric: true),
     data_table.column("third", "Year 3", sortable: false, numeric: true),
-    data_table.column("total", "Total", sortable: false, numeric: true),
+    data_table.column("total", "Total", sortable: false, numeric: true, cell_class: "card-top"),
   ]
   live table = data_table.table(lines, line => line.label, @columns)
 
   <div id={id} class="lines">
+    <h3 class="narrow-only screen-only">{title}</h3>
     <data_table.Table table={@table} label={title}>
       view cell(line, field) {
         <span class.sum={line.weight == :sum} class.grand-total={line.weight == :grand_total}>

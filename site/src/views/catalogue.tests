@@ -31,7 +31,7 @@ test "a species of one's own can be added and planted" {
   expect tab.is_visible("There's already a species called sedge.")
   enter(tab, "Name", "Pukatea")
   expect tab.is_visible("Tick at least one kind of ground.")
-  tab.click("Wet ground")
+  tab.click(css("dialog label", text: "Wet"))
   tab.type(css("dialog [aria-label=Shelter]"), "Wait for year 3")
   tab.type("Plants in a tray", "10")
   enter(tab, "Price of a plant", "8")

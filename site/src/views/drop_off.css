@@ -27,7 +27,7 @@
 .load dt { color: var(--muted-foreground); font-size: 0.8rem; }
 .load dd { margin: 0; font-size: 1.1rem; font-weight: 600; }
 
-.waiting { display: flex; align-items: center; gap: 0.5rem; margin: 0.75rem 0 0; color: var(--warning); font-size: 0.875rem; }
+.waiting { display: flex; align-items: center; gap: 0.5rem; margin: 0.75rem 0 0; color: var(--warning); font-size: 0.93em; }
 
 .tally h4 { margin: 1rem 0 0.5rem; }
 .tally ul { margin: 0; padding: 0; list-style: none; line-height: 1.8; }

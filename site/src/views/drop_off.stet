@@ -42,7 +42,9 @@ view Docket(planting: Planting) {
       <GroundIcon ground={area.ground}/>
       <hgroup>
         <h3>{area.name}</h3>
-        <p>"Year {@year.number} · {area.ground.label} ground · Plant {area.spacing} m apart"</p>
+        <p>
+          "Year {@year.number} · {area.ground.label} ground · Plant {area.spacing}\u{a0}m apart"
+        </p>
       </hgroup>
     </header>
     <dl class="load">

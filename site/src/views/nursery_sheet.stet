@@ -51,15 +51,15 @@ view YearOrder(year: Year) {
   live purchases = nursery_lines.purchases_in(state.order, year)
   live columns = [
     text_column("species", "Species"),
-    number_column("trays", "Trays"),
+    number_column("trays", "Trays", cell_class: "card-top"),
     number_column("ordered", "Ordered"),
     number_column("in_hand", "From last year", hidden: not state.plan.holds_leftovers),
     number_column("assigned", "Assigned"),
     number_column("held_over", "Held over", hidden: not state.plan.holds_leftovers),
     number_column("spare", "Spare"),
-    text_column("last_tray", "Last tray"),
-    number_column("price", "Each"),
-    number_column("cost", "Cost"),
+    text_column("last_tray", "Last tray", cell_class: "wide-only"),
+    number_column("price", "Each", cell_class: "wide-only"),
+    number_column("cost", "Cost", cell_class: "card-top"),
   ]
   live table =
     data_table.table(positions(@purchases.size), row => "{row.at}", @columns, whole_table)

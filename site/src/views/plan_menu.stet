@@ -8,6 +8,7 @@ import widgets/dialog
 import widgets/menus
 import ../rules/plan { Plan }
 import ../rules/starters
+import ../screens
 import ../state
 
 type Question = name_for_new | new_name | file_to_open
@@ -20,6 +21,7 @@ pub fn ask_for_name() { @question = :new_name }
 
 fn replace_with(next: Plan) {
   state.discard("Closed “{state.plan.name}”.", plan => plan = copy next)
+  screens.show(:site)
 }
 
 fn save_to_file() {

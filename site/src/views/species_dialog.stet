@@ -68,12 +68,20 @@ pub view SpeciesDialog(subject: Subject, on.close) {
             for year in Year.all { <option value={year.name}>{shelter_label(year)}</option> }
           </select>
         </label>
-        <label>"Plants in a tray" <input inputmode="numeric" value={edit @draft.tray_size}/></label>
-        <label>"Price of a plant" <input inputmode="decimal" value={edit @draft.price}/></label>
+        <label>
+          "Plants in a tray"
+          <input inputmode="numeric" value={edit @draft.tray_size} aria-label="Plants in a tray"/>
+          <small>"From 1 to 500"</small>
+        </label>
+        <label>
+          "Price of a plant"
+          <input inputmode="decimal" value={edit @draft.price} aria-label="Price of a plant"/>
+          <small>"Without GST, as in 3.50"</small>
+        </label>
       </div>
       <fieldset>
         <legend>"Ground that it suits"</legend>
-        <div class="row">
+        <div class="row" style.column-gap="1.25rem">
           for ground in Ground.all {
             <label>
               <input
@@ -81,7 +89,7 @@ pub view SpeciesDialog(subject: Subject, on.close) {
                 checked={@draft.suits(ground)}
                 on.change={@draft.mark(ground, checked)}
               />
-              "{ground.label} ground"
+              {ground.label}
             </label>
           }
         </div>

@@ -11,10 +11,22 @@ pub Position is fields.Fields
 
 pub fn positions(count: Size) -> List<Position> { List.filled_by(count, at => Position { at }) }
 
-pub fn text_column(field: Str, label: Str) -> Column {
-  data_table.column(field, label, has_data: false)
+pub fn text_column(field: Str, label: Str, cell_class: HtmlName? = none) -> Column {
+  data_table.column(field, label, cell_class: cell_class, has_data: false)
 }
 
-pub fn number_column(field: Str, label: Str, hidden: Bool = false) -> Column {
-  data_table.column(field, label, hidden: hidden, numeric: true, has_data: false)
+pub fn number_column(
+  field: Str,
+  label: Str,
+  hidden: Bool = false,
+  cell_class: HtmlName? = none,
+) -> Column {
+  data_table.column(
+    field,
+    label,
+    hidden: hidden,
+    numeric: true,
+    cell_class: cell_class,
+    has_data: false,
+  )
 }
