@@ -67,6 +67,15 @@ pub fn plant(area: Area, catalogue: [Species]) -> Planting? {
       and every it in planting.allocations { catalogue.has(it.species) }
   }
 
+  // Every wanted species that suits the ground is within one plant of its exact share.
+  spec wanted = catalogue.filter(it => area.parts_of(it) > 0 and it.grounds.has(area.ground))
+  spec whole = wanted.map(it => Int(area.parts_of(it))).sum()
+  claim if result is some(planting) {
+    planting.allocations.map(it => it.species) == wanted and every it in planting.allocations {
+      -whole < area.spots() * area.parts_of(it.species) - it.spots * whole < whole
+    }
+  }
+
   chosen = catalogue.filter(it => area.parts_of(it) > 0 and it.suits(area.ground))
   if chosen.is_empty() { return none }
   counts = apportion(area.spots(), chosen.map(it => Int(area.parts_of(it))))
