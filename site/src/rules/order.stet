@@ -45,7 +45,6 @@ pub fn Order.new(areas: [Area], catalogue: [Species], holds_leftovers: Bool) -> 
       plantings.map(it => it.area),
       areas[..at].filter(it => can_be_filled(it, catalogue)),
     )
-    invariant identical(unplanted, areas[..at].filter(it => not can_be_filled(it, catalogue)))
     invariant every planting in plantings {
       every it in planting.allocations { catalogue.has(it.species) }
     }

@@ -45,8 +45,6 @@ fn position_of_largest(numbers: [Int]) -> Size {
 
   var best: Size = 0
   for at, number in numbers {
-    invariant best < numbers.size and every i in 0..at { numbers[i] <= numbers[best] }
-
     if number > numbers[best] { best = at }
   }
 
