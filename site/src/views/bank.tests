@@ -30,3 +30,14 @@ test "wet ground is nearest the stream" {
   tab.click("Add wet area")
   expect tab.texts(css(".labels button")) == ["Edge", "Wet area 1", "Bank"]
 }
+
+test "a tree isn't drawn before it goes in, and grows from then on" {
+  tab = open_small_plan()
+  tab.set_reduced_motion(true)
+  heights = [1, 2, 3, 10].map(year => {
+    tab.click("Year {year}")
+    tab.bounding_boxes(css("[data-form=tree] .growing")).map(it => it.height).first() else 0
+  })
+
+  expect heights[0] == 0 and 0 < heights[1] < heights[2] < heights[3]
+}

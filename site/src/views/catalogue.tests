@@ -63,3 +63,14 @@ test "a removed species' spots go to the rest of the mix" {
   tab.click("Site")
   expect tab.texts(css(".mix .plants b")) == ["100 plants"]
 }
+
+test "a species that no longer needs a guard or shelter goes in at once, unguarded" {
+  tab = open_small_plan()
+  tab.click("Species")
+  tab.click("Edit Māhoe")
+  tab.click("It gets browsed, so it needs a guard")
+  tab.type(css("dialog [aria-label=Shelter]"), "Not needed")
+  tab.click("Save")
+  tab.click("Drop-off lists")
+  expect rows(tab, "docket-2")[1] == "Māhoe | 26 | 2 trays + 2 | New"
+}

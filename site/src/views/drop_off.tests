@@ -25,6 +25,7 @@ test "the second year brings the delayed species and the replacements" {
     == ["Mānuka | 13 | 13 loose | Replacements", "Māhoe | 26 | 2 trays + 2 | New, guarded"]
   expect tab.texts(css("#docket-2 dd")) == ["39", "26", "390 L", "6 h 4 min"]
   expect tab.count(css(".waiting")) == 0
+  expect tab.texts(css("#spare li b")) == ["33", "7", "10"]
 }
 
 test "plants that are held over are listed apart from the spares" {

@@ -42,6 +42,7 @@ test "the spreadsheet has the same order" {
   tab.click("Download CSV")
   lines = tab.downloads()[0].text().replace("\"", "").lines().map(line => "{line}")
   expect tab.downloads()[0].name == "Small stream order.csv" and lines.size == 9
+  expect lines[4] == "2,Mānuka,,1,24,24,1,17,4,4,3.00,72.00"
   expect lines[5] == "2,Māhoe,,3,12,36,0,26,6,4,5.00,180.00"
 }
 
