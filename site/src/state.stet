@@ -56,8 +56,9 @@ pub fn stop_sliding() { @is_sliding = false }
 
 // Makes a change that throws work away, and offers to take it back.
 pub fn discard(notice: Str, make_change: pure fn(edit Plan)) {
+  before = copy @plan
   change(make_change)
-  offer_undo(notice, copy @plan)
+  if @plan != before { offer_undo(notice, copy @plan) }
 }
 
 action offer_undo(notice: Text, after: Plan) {

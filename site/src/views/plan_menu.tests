@@ -56,3 +56,10 @@ test "the page says so if what was saved can't be read" {
   tab.reload()
   expect tab.is_visible("The plan saved in this browser couldn't be read, so this is the example.")
 }
+
+test "opening the plan that's already open leaves nothing to bring back" {
+  tab = open_tab("/")
+  tab.click("Plan")
+  tab.click("Open the example")
+  expect not tab.is_visible("Bring it back")
+}
