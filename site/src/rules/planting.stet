@@ -103,6 +103,35 @@ pub fn Planting.plants_of(self, species_id: Int, year: Year) -> Int {
   @allocations.sum(it => if it.species.id == species_id { it.plants(year) } else { 0 })
 }
 
+// The rows of a year's drop-off list.
+pub fn Planting.due(self, year: Year) -> List<Allocation> {
+  claim result.sum(it => it.plants(year)) == @plants(year)
+  claim every it in result { @allocations.has(it) and it.plants(year) > 0 }
+  claim every it in @allocations { it.plants(year) == 0 or result.has(it) }
+  claim every it in result { it.species.grounds.has(@area.ground) }
+
+  @allocations.filter(it => it.plants(year) > 0)
+}
+
+// The spots that have had a plant by the end of a year.
+pub spec fn Planting.planted_by(self, year: Year) -> Int {
+  @allocations.sum(it => match year {
+    :first => it.new_plants(:first)
+    :second => it.new_plants(:first) + it.new_plants(:second)
+    :third => it.new_plants(:first) + it.new_plants(:second) + it.new_plants(:third)
+  })
+}
+
+// The species whose spots a year's drop-off list says to leave open.
+pub fn Planting.waiting(self, year: Year) -> List<Allocation> {
+  // Whatever the year, each of the area's spots has been planted or is being kept open.
+  claim @planted_by(year) + result.sum(it => it.spots) == @area.spots()
+  claim every it in result { @allocations.has(it) and it.spots > 0 and it.plants(year) == 0 }
+  claim if year == :third { result.is_empty() }
+
+  @allocations.filter(it => it.year.number > year.number and it.spots > 0)
+}
+
 // The spots that are left open in the first year, for species that need shelter.
 pub fn Planting.waiting_spots(self) -> Int {
   @allocations.sum(it => it.spots - it.new_plants(:first))

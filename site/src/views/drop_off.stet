@@ -59,9 +59,7 @@ view Docket(planting: Planting) {
       </div>
     </dl>
     <PlantList planting={planting}/>
-    for waiting in planting.allocations
-        if waiting.year.number > @year.number and waiting.spots > 0
-        key waiting.species.id {
+    for waiting in planting.waiting(@year) key waiting.species.id {
       <p class="waiting">
         <Icon name={icons.hourglass}/>
         "Leave {count(waiting.spots, "spot", "spots")} open for {waiting.species.name}, which goes in once there's shelter, in year {waiting.year.number}."
@@ -71,7 +69,7 @@ view Docket(planting: Planting) {
 }
 
 view PlantList(planting: Planting) {
-  live due = planting.allocations.filter(it => it.plants(@year) > 0)
+  live due = planting.due(@year)
   live columns = [
     text_column("species", "Species"),
     number_column("plants", "Plants"),

@@ -1,4 +1,4 @@
-import test_tabs { css }
+import test_tabs { css, open_tab }
 import ../page_helpers { open_small_plan, rows }
 
 with test_tabs
@@ -35,4 +35,21 @@ test "plants that are held over are listed apart from the spares" {
   tab.click("Drop-off lists")
   expect tab.texts(css("#spare li")) == ["5 Sedge for wet ground"]
   expect tab.texts(css("#held li b")) == ["8", "1"]
+}
+
+test "spots for a third-year species are left open in both of the years before" {
+  mahoe = "Leave 60 spots open for Māhoe, which goes in once there's shelter, in year 2."
+  titoki = "Leave 20 spots open for Tītoki, which goes in once there's shelter, in year 3."
+  tab = open_tab("/")
+  tab.click("Drop-off lists")
+
+  // The example's Upper bank has 400 spots.
+  expect tab.texts(css("#docket-2 dd"))[0] == "320"
+  expect tab.texts(css("#docket-2 .waiting")) == [mahoe, titoki]
+  tab.click("Year 2")
+  expect tab.texts(css("#docket-2 .waiting")) == [titoki]
+  tab.click("Year 3")
+  expect tab.count(css(".waiting")) == 0
+  expect rows(tab, "docket-2").last()
+    == "Tītoki Alectryon excelsus | 20 | 1 tray + 8 | New, guarded"
 }
