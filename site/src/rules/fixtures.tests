@@ -70,3 +70,16 @@ pub fn small_plan() -> Plan {
   plan.add_area(bank())
   plan
 }
+
+// Its one tray of 12 nīkau is bought for 4 sheltered spots in year 1. Five more are held right
+// through year 2, when none is planted, for the open ground in year 3.
+pub fn gap_year_plan() -> Plan {
+  nikau = Species { ..mahoe, id: 1, name: "Nīkau", earliest_year: :third }
+  open = Area { ..bank(), square_metres: 5, spacing: 1, loss_percent: 0, mix: mix([(nikau, 1)]) }
+  var plan = Plan("Gap year")
+  plan.holds_leftovers = true
+  plan.add_species(nikau)
+  plan.add_area(Area { ..open, name: "Scrub", square_metres: 4, is_sheltered: true })
+  plan.add_area(open)
+  plan
+}

@@ -53,6 +53,14 @@ pub fn buy(species: Species, needs: (Int, Int, Int), holds_leftovers: Bool) -> P
   claim result.species == species
   claim (result.first.assigned, result.second.assigned, result.third.assigned) == needs
 
+  // Nothing is held unless that was chosen, and then a plant is spare only if no later year needs it.
+  claim holds_leftovers or (result.first.held_over == 0 and result.second.held_over == 0)
+  claim result.first.held_over <= needs.1 + needs.2 and result.second.held_over <= needs.2
+  claim if holds_leftovers {
+    (result.first.spare == 0 or result.first.held_over == needs.1 + needs.2)
+      and (result.second.spare == 0 or result.second.held_over == needs.2)
+  }
+
   (after_first, after_second) = if holds_leftovers { (needs.1 + needs.2, needs.2) } else { (0, 0) }
   first = Batch(species.tray_size, 0, needs.0, after_first)
   second = Batch(species.tray_size, first.held_over, needs.1, after_second)

@@ -2,10 +2,26 @@
 import csv
 import ../rules/order { Order }
 import ../rules/species { Year }
-import ../rules/trays { Purchase }
+import ../rules/trays { Batch, Purchase }
+
+spec fn is_blank(batch: Batch) -> Bool {
+  (batch.trays, batch.ordered, batch.in_hand, batch.assigned, batch.held_over, batch.spare)
+    == (0, 0, 0, 0, 0, 0)
+}
 
 // The species that are bought in a year, or that are in hand from the year before.
 pub fn purchases_in(order: Order, year: Year) -> List<Purchase> {
+  // A species is left off only if every figure in its row would be zero.
+  claim result == order.purchases.filter(it => not is_blank(it.batch(year)))
+
+  // So the rows come to the year's totals.
+  claim result.sum(it => it.batch(year).ordered) == order.ordered(year)
+  claim result.sum(it => it.batch(year).in_hand) == order.in_hand(year)
+  claim result.sum(it => it.batch(year).assigned) == order.assigned(year)
+  claim result.sum(it => it.batch(year).held_over) == order.held_over(year)
+  claim result.sum(it => it.batch(year).spare) == order.spare(year)
+  claim result.sum(it => it.cost(year)) == order.purchases.sum(it => it.cost(year))
+
   order.purchases.filter(it => it.batch(year).ordered + it.batch(year).in_hand > 0)
 }
 

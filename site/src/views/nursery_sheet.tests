@@ -46,6 +46,17 @@ test "the spreadsheet has the same order" {
   expect lines[5] == "2,Māhoe,,3,12,36,0,26,6,4,5.00,180.00"
 }
 
+test "plants that are held through a year with no planting stay on its order" {
+  tab = open_plan(fixtures.gap_year_plan())
+  tab.click("Nursery order")
+  expect rows(tab, "order-1") == ["Nīkau | 1 × 12 | 12 | 0 | 4 | 5 | 3 |  | $5.00 | $60.00"]
+  expect rows(tab, "order-2") == ["Nīkau | 0 × 12 | 0 | 5 | 0 | 5 | 0 |  | $5.00 | $0.00"]
+  expect rows(tab, "order-3") == ["Nīkau | 0 × 12 | 0 | 5 | 5 | 0 | 0 |  | $5.00 | $0.00"]
+  tab.click("Download CSV")
+  expect tab.downloads()[0].text().replace("\"", "").lines()[2]
+    == "2,Nīkau,,0,12,0,5,0,5,0,5.00,0.00"
+}
+
 test "a long order isn't cut off" {
   var plan = Plan("Long"), area = fixtures.edge()
   for _ in 0..60 { area.mix[plan.add_species(fixtures.manuka)] = 1 }
