@@ -7,6 +7,21 @@ import ./species { Species, Year }
 pub data Allocation { species: Species, spots: Int, year: Year, loss_percent: Percent }
   where spots >= 0
 
+// The plants that a year should bring: one for each spot in the allocation's own year, and after
+// that, one for each of the year before's that was lost.
+pub spec fn Allocation.scheduled(self, year: Year) -> Int {
+  claim result >= 0
+
+  match year.number - @year.number {
+    0 => @spots
+    1 => lost_from(@spots, @loss_percent)
+    2 => lost_from(lost_from(@spots, @loss_percent), @loss_percent)
+    else => 0
+  }
+}
+
+spec fn lost_from(planted: Int, percent: Int) -> Int { (planted * percent + 99) / 100 }
+
 // The plants that go into spots which haven't been planted before.
 pub fn Allocation.new_plants(self, year: Year) -> Int {
   if year == @year { @spots } else { 0 }
@@ -16,7 +31,7 @@ pub fn Allocation.new_plants(self, year: Year) -> Int {
 // rate as any other plant, and one that gets through its first year is taken to be established.
 pub fn Allocation.replacements(self, year: Year) -> Int {
   claim 0 <= result <= @spots
-  claim if year.number <= @year.number { result == 0 }
+  claim if year.number <= @year.number { result == 0 } else { result == @scheduled(year) }
 
   lost_in_first = losses(@new_plants(:first), @loss_percent)
   match year {
@@ -30,6 +45,7 @@ pub fn Allocation.plants(self, year: Year) -> Int {
   claim 0 <= result <= @spots
   claim if year.number < @year.number { result == 0 }
   claim if year == @year { result == @spots }
+  claim result == @scheduled(year)
 
   @new_plants(year) + @replacements(year)
 }
@@ -53,6 +69,8 @@ pub type Planting { pub readonly area: Area, pub readonly allocations: List<Allo
   claim every it in @allocations {
     it.year == if @area.is_sheltered { Year.first } else { it.species.earliest_year }
   }
+  // Every species is lost at the area's rate.
+  claim every it in @allocations { it.loss_percent == @area.loss_percent }
 
 pub spec fn can_be_filled(area: Area, catalogue: [Species]) -> Bool {
   catalogue.any(it => area.parts_of(it) > 0 and it.grounds.has(area.ground))
@@ -126,7 +144,10 @@ pub spec fn Planting.planted_by(self, year: Year) -> Int {
 pub fn Planting.waiting(self, year: Year) -> List<Allocation> {
   // Whatever the year, each of the area's spots has been planted or is being kept open.
   claim @planted_by(year) + result.sum(it => it.spots) == @area.spots()
-  claim every it in result { @allocations.has(it) and it.spots > 0 and it.plants(year) == 0 }
+  claim every it in result {
+    @allocations.has(it) and it.spots > 0 and it.plants(year) == 0
+  }
+
   claim if year == :third { result.is_empty() }
 
   @allocations.filter(it => it.year.number > year.number and it.spots > 0)

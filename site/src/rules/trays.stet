@@ -53,7 +53,7 @@ pub fn buy(species: Species, needs: (Int, Int, Int), holds_leftovers: Bool) -> P
   claim result.species == species
   claim (result.first.assigned, result.second.assigned, result.third.assigned) == needs
 
-  // Nothing is held unless that was chosen, and then a plant is spare only if no later year needs it.
+  // Nothing is held unless that was chosen, and then no plant that a later year needs is spare.
   claim holds_leftovers or (result.first.held_over == 0 and result.second.held_over == 0)
   claim result.first.held_over <= needs.1 + needs.2 and result.second.held_over <= needs.2
   claim if holds_leftovers {
