@@ -4,6 +4,8 @@ import ./planting { Planting, can_be_filled, plant }
 import ./species { Species, Year }
 import ./trays { Purchase, buy }
 
+part proofs/pooling
+
 // The areas are planted first, and the trays are then bought to match. Nothing flows the other
 // way, so a part-used tray can't put a plant on the wrong ground.
 pub type Order {
@@ -12,10 +14,10 @@ pub type Order {
   pub readonly unplanted: List<Area>,
   pub readonly purchases: List<Purchase>,
 }
-  // The plants that a batch calls assigned are just those that the areas get that year.
+  // The plants that a batch calls assigned are just those on that year's drop-off lists.
   claim every purchase in @purchases {
     every year: Year {
-      purchase.batch(year).assigned == needed(@plantings, purchase.species.id, year)
+      purchase.batch(year).assigned == @plantings.sum(it => it.listed_of(purchase.species.id, year))
     }
   }
   // Every species that an area gets is bought.
@@ -24,13 +26,23 @@ pub type Order {
       @purchases.map(it => it.species).has(allocation.species)
     }
   }
+  // No species is bought twice.
+  claim every i in 0..@purchases.size {
+    every j in 0..i { @purchases[i].species.id != @purchases[j].species.id }
+  }
 
 // The plants of one species that all the areas take in one year, replacements included.
 fn needed(plantings: [Planting], species_id: Int, year: Year) -> Int {
+  claim result == plantings.sum(it => it.listed_of(species_id, year))
+
   plantings.sum(planting => planting.plants_of(species_id, year))
 }
 
 pub fn Order.new(areas: [Area], catalogue: [Species], holds_leftovers: Bool) -> Order {
+  proved require every i in 0..catalogue.size {
+    every j in 0..i { catalogue[i].id != catalogue[j].id }
+  }
+
   // No area is dropped without being listed, and each species is bought once.
   claim identical(
     result.plantings.map(it => it.area),
@@ -81,10 +93,26 @@ pub fn Order.trays(self, year: Year) -> Int { @purchases.sum(it => it.batch(year
 
 pub fn Order.ordered(self, year: Year) -> Int { @purchases.sum(it => it.batch(year).ordered) }
 
-pub fn Order.assigned(self, year: Year) -> Int { @purchases.sum(it => it.batch(year).assigned) }
+pub fn Order.assigned(self, year: Year) -> Int {
+  // Pooling by species neither loses a plant from the drop-off lists, nor counts one twice.
+  claim result == @plantings.sum(it => it.listed(year))
+
+  proof pooling_keeps_every_plant(self, year)
+  @purchases.sum(it => it.batch(year).assigned)
+}
 
 pub fn Order.spare(self, year: Year) -> Int { @purchases.sum(it => it.batch(year).spare) }
 
 pub fn Order.held_over(self, year: Year) -> Int { @purchases.sum(it => it.batch(year).held_over) }
 
 pub fn Order.in_hand(self, year: Year) -> Int { @purchases.sum(it => it.batch(year).in_hand) }
+
+// Over the three years, a species' trays hold just its spares and its plants on the drop-off lists.
+pub proof fn every_plant_is_dropped_off_or_spare(order: Order, purchase: Purchase) {
+  require order.purchases.has(purchase)
+
+  spec years = [Year.first, :second, :third]
+  claim years.sum(year => purchase.batch(year).trays * purchase.species.tray_size)
+    == years.sum(year => order.plantings.sum(it => it.listed_of(purchase.species.id, year)))
+      + years.sum(year => purchase.batch(year).spare)
+}

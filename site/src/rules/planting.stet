@@ -10,6 +10,8 @@ pub data Allocation { species: Species, spots: Int, year: Year, loss_percent: Pe
 // The plants that a year should bring: one for each spot in the allocation's own year, and after
 // that, one for each of the year before's that was lost.
 pub spec fn Allocation.scheduled(self, year: Year) -> Int {
+  opaque
+
   claim result >= 0
 
   match year.number - @year.number {
@@ -115,20 +117,51 @@ pub fn Planting.allocation_of(self, species_id: Int) -> Allocation? {
   @allocations.first_where(it => it.species.id == species_id)
 }
 
-pub fn Planting.plants(self, year: Year) -> Int { @allocations.sum(it => it.plants(year)) }
+// The plants on a year's drop-off list. `due` claims that its rows come to these two figures.
+pub spec fn Planting.listed(self, year: Year) -> Int {
+  claim result >= 0
+
+  @allocations.sum(it => it.scheduled(year))
+}
+
+pub spec fn Planting.listed_of(self, species_id: Int, year: Year) -> Int {
+  @allocations.sum(it => if it.species.id == species_id { it.scheduled(year) } else { 0 })
+}
+
+pub fn Planting.plants(self, year: Year) -> Int {
+  claim result == @listed(year)
+
+  @allocations.sum(it => it.plants(year))
+}
 
 pub fn Planting.plants_of(self, species_id: Int, year: Year) -> Int {
+  claim result == @listed_of(species_id, year)
+
   @allocations.sum(it => if it.species.id == species_id { it.plants(year) } else { 0 })
 }
 
 // The rows of a year's drop-off list.
 pub fn Planting.due(self, year: Year) -> List<Allocation> {
-  claim result.sum(it => it.plants(year)) == @plants(year)
+  claim result.sum(it => it.plants(year)) == @listed(year)
+  claim every id: Int {
+    result.sum(it => if it.species.id == id { it.plants(year) } else { 0 }) == @listed_of(id, year)
+  }
+
   claim every it in result { @allocations.has(it) and it.plants(year) > 0 }
   claim every it in @allocations { it.plants(year) == 0 or result.has(it) }
   claim every it in result { it.species.grounds.has(@area.ground) }
 
-  @allocations.filter(it => it.plants(year) > 0)
+  rows = @allocations.filter(it => it.plants(year) > 0)
+
+  // The sums are much quicker to prove in terms of `scheduled`, which has no calls to follow.
+  prove rows == @allocations.filter(it => it.scheduled(year) > 0)
+  prove every it in rows { it.plants(year) == it.scheduled(year) }
+  prove rows.sum(it => it.scheduled(year)) == @listed(year)
+  prove every id: Int {
+    rows.sum(it => if it.species.id == id { it.scheduled(year) } else { 0 }) == @listed_of(id, year)
+  }
+
+  rows
 }
 
 // The spots that have had a plant by the end of a year.
