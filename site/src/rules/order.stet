@@ -1,6 +1,6 @@
 // Pools the whole site's plants into one nursery order.
 import ./area { Area }
-import ./planting { Planting, can_be_filled, plant }
+import ./planting { Planting, can_be_filled, follows_mix, plant }
 import ./species { Species, Year }
 import ./trays { Purchase, buy }
 
@@ -50,6 +50,8 @@ pub fn Order.new(areas: [Area], catalogue: [Species], holds_leftovers: Bool) -> 
   )
   claim identical(result.unplanted, areas.filter(it => not can_be_filled(it, catalogue)))
   claim result.purchases.map(it => it.species) == catalogue
+  claim every planting in result.plantings { follows_mix(planting, catalogue) }
+  claim holds_leftovers or every purchase in result.purchases { purchase.holds_nothing() }
 
   var plantings = List<Planting>(), unplanted = List<Area>()
   for at, area in areas {

@@ -3,6 +3,7 @@ import json { Json }
 import ./area { Area, Parts }
 import ./budget { three_year_cost }
 import ./order { Order }
+import ./planting { can_be_filled, follows_mix }
 import ./rates { Rates }
 import ./species { Nzd, Species }
 
@@ -28,7 +29,22 @@ pub Plan is Json
 
 pub fn Plan.new(name: Str) -> Plan { Plan { name, areas: [], catalogue: [] } }
 
-pub fn Plan.order(self) -> Order { Order(@areas, @catalogue, @holds_leftovers) }
+pub fn Plan.order(self) -> Order {
+  // An Order keeps the brief's rules for its own copies of the areas and species. These say that
+  // those are the plan's, just as they were entered and marked.
+  claim identical(
+    result.plantings.map(it => it.area),
+    @areas.filter(it => can_be_filled(it, @catalogue)),
+  )
+  claim identical(result.unplanted, @areas.filter(it => not can_be_filled(it, @catalogue)))
+  claim result.purchases.map(it => it.species) == @catalogue
+  claim every planting in result.plantings { follows_mix(planting, @catalogue) }
+
+  // The sheets have no place for held plants unless the plan holds its leftovers.
+  claim @holds_leftovers or every purchase in result.purchases { purchase.holds_nothing() }
+
+  Order(@areas, @catalogue, @holds_leftovers)
+}
 
 pub fn Plan.saving_from_leftovers(self) -> Nzd {
   if_left_spare = three_year_cost(Order(@areas, @catalogue, false), @rates)

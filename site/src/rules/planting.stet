@@ -78,6 +78,18 @@ pub spec fn can_be_filled(area: Area, catalogue: [Species]) -> Bool {
   catalogue.any(it => area.parts_of(it) > 0 and it.grounds.has(area.ground))
 }
 
+// The area has just the wanted species that suit it, each within one plant of its exact share.
+pub spec fn follows_mix(planting: Planting, catalogue: [Species]) -> Bool {
+  opaque
+
+  area = planting.area
+  wanted = catalogue.filter(it => area.parts_of(it) > 0 and it.grounds.has(area.ground))
+  whole = wanted.map(it => Int(area.parts_of(it))).sum()
+  planting.allocations.map(it => it.species) == wanted and every it in planting.allocations {
+    -whole < area.spots() * area.parts_of(it.species) - it.spots * whole < whole
+  }
+}
+
 // Shares an area's spots among the species in its mix that suit its ground. Returns none if there
 // are no such species, since the spots can't then be filled.
 pub fn plant(area: Area, catalogue: [Species]) -> Planting? {
@@ -87,14 +99,7 @@ pub fn plant(area: Area, catalogue: [Species]) -> Planting? {
       and every it in planting.allocations { catalogue.has(it.species) }
   }
 
-  // Every wanted species that suits the ground is within one plant of its exact share.
-  spec wanted = catalogue.filter(it => area.parts_of(it) > 0 and it.grounds.has(area.ground))
-  spec whole = wanted.map(it => Int(area.parts_of(it))).sum()
-  claim if result is some(planting) {
-    planting.allocations.map(it => it.species) == wanted and every it in planting.allocations {
-      -whole < area.spots() * area.parts_of(it.species) - it.spots * whole < whole
-    }
-  }
+  claim if result is some(planting) { follows_mix(planting, catalogue) }
 
   chosen = catalogue.filter(it => area.parts_of(it) > 0 and it.suits(area.ground))
   if chosen.is_empty() { return none }

@@ -45,6 +45,10 @@ pub fn Purchase.batch(self, year: Year) -> Batch {
   }
 }
 
+pub spec fn Purchase.holds_nothing(self) -> Bool {
+  every year: Year { @batch(year).in_hand == 0 and @batch(year).held_over == 0 }
+}
+
 pub fn Purchase.cost(self, year: Year) -> Nzd { @species.price * @batch(year).ordered }
 
 // Buys for the plants that are needed in each of the three years.
@@ -54,7 +58,7 @@ pub fn buy(species: Species, needs: (Int, Int, Int), holds_leftovers: Bool) -> P
   claim (result.first.assigned, result.second.assigned, result.third.assigned) == needs
 
   // Nothing is held unless that was chosen, and then no plant that a later year needs is spare.
-  claim holds_leftovers or (result.first.held_over == 0 and result.second.held_over == 0)
+  claim holds_leftovers or result.holds_nothing()
   claim result.first.held_over <= needs.1 + needs.2 and result.second.held_over <= needs.2
   claim if holds_leftovers {
     (result.first.spare == 0 or result.first.held_over == needs.1 + needs.2)
