@@ -2,7 +2,7 @@
 import ./order { Order }
 import ./rates { Rates }
 import ./species { Nzd, Year }
-import ./supplies
+import ./supplies { guarded, minutes_of_work, mulched }
 
 pub const gst_percent = 15
 
@@ -32,11 +32,21 @@ pub data Work {
   value: Nzd,
 }
 
+// Whether `count` lots of `each` are enough for `needed`, and one fewer wouldn't be.
+spec fn just_covers(count: Int, each: Int, needed: Int) -> Bool {
+  (count - 1) * each < needed <= count * each
+}
+
 pub fn guards(order: Order, year: Year) -> Int {
+  claim result == order.plantings.sum(it => guarded(it, year))
+
   order.plantings.sum(it => supplies.guards(it, year))
 }
 
 pub fn mulch(order: Order, year: Year, rates: Rates) -> CubicMetres {
+  spec needed = order.plantings.sum(it => mulched(it, year) * rates.mulch_litres)
+  claim just_covers(result.units, 100, needed) and result >= 0
+
   litres = order.plantings.sum(it => supplies.mulch_litres(it, year, rates))
   CubicMetres.units(litres.ceil_div(litres_in_a_scoop))
 }
@@ -75,6 +85,14 @@ pub fn three_year_cost(order: Order, rates: Rates) -> Nzd {
 fn percent_of(amount: Nzd, percent: Int) -> Nzd { (amount * percent).div(100, :half_up) }
 
 pub fn work(order: Order, year: Year, rates: Rates) -> Work {
+  spec planting = order.plantings.sum(it => minutes_of_work(it, year, rates))
+  spec weeding = order.plantings.sum(it => it.planted_by(year) * rates.weeding_minutes)
+  claim just_covers(result.planting_hours, 60, planting)
+  claim just_covers(result.weeding_hours, 60, weeding)
+  claim result.hours == result.planting_hours + result.weeding_hours
+  claim just_covers(result.planting_days, rates.crew_size * rates.day_hours, result.planting_hours)
+  claim result.value == rates.hour_value * result.hours
+
   planting_hours =
     order.plantings.sum(it => supplies.planting_minutes(it, year, rates)).ceil_div(60)
   weeding_hours = order.plantings.sum(it => supplies.weeding_minutes(it, year, rates)).ceil_div(60)

@@ -1,4 +1,4 @@
-import ./fixtures { bank, edge, three_species }
+import ./fixtures { bank, edge, gap_year_plan, three_species }
 
 fn small_order() -> Order { Order([edge(), bank()], three_species, false) }
 
@@ -41,4 +41,10 @@ test "hours cover planting, guarding, mulching and weeding" {
   expect work(small_order(), :first, Rates { crew_size: 5 })
     == Work { planting_hours: 21, weeding_hours: 9, hours: 30, planting_days: 2, value: 840.00 }
   expect work(small_order(), :third, Rates {}).weeding_hours == 10
+}
+
+test "spots that wait for year 3 aren't weeded until then" {
+  hour_each = Rates { weeding_minutes: 60 }
+  order = gap_year_plan().order()
+  expect Year.all.map(year => work(order, year, hour_each).weeding_hours) == [4, 4, 9]
 }
