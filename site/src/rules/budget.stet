@@ -1,5 +1,5 @@
 // Prices an order, year by year.
-import ./order { Order }
+import ./order { Order, idle_year_orders_nothing }
 import ./rates { Rates }
 import ./species { Nzd, Year }
 import ./supplies { guarded, minutes_of_work, mulched }
@@ -37,15 +37,22 @@ spec fn just_covers(count: Int, each: Int, needed: Int) -> Bool {
   (count - 1) * each < needed <= count * each
 }
 
+// Whether `amount` is `cents / divisor` to the nearest cent, with half a cent going up.
+spec fn is_nearest_cent(amount: Nzd, cents: Int, divisor: Int) -> Bool {
+  -divisor < 2 * (amount.units * divisor - cents) <= divisor
+}
+
 pub fn guards(order: Order, year: Year) -> Int {
   claim result == order.plantings.sum(it => guarded(it, year))
+  claim result >= 0 and if order.is_idle(year) { result == 0 }
 
   order.plantings.sum(it => supplies.guards(it, year))
 }
 
 pub fn mulch(order: Order, year: Year, rates: Rates) -> CubicMetres {
   spec needed = order.plantings.sum(it => mulched(it, year) * rates.mulch_litres)
-  claim just_covers(result.units, 100, needed) and result >= 0
+  claim just_covers(result.units, 100, needed)
+  claim result >= 0 and if order.is_idle(year) { result == 0 }
 
   litres = order.plantings.sum(it => supplies.mulch_litres(it, year, rates))
   CubicMetres.units(litres.ceil_div(litres_in_a_scoop))
@@ -54,9 +61,22 @@ pub fn mulch(order: Order, year: Year, rates: Rates) -> CubicMetres {
 pub fn costs(order: Order, year: Year, rates: Rates) -> Costs {
   // The nursery charges for whole trays, so the spares are paid for too.
   claim result.plants == order.purchases.sum(it => it.species.price * it.batch(year).ordered)
+  claim result.guards == rates.guard_price * guards(order, year)
+  spec scoops = mulch(order, year, rates).units
+  claim is_nearest_cent(result.mulch, rates.mulch_price_per_cubic_metre.units * scoops, 10)
+  spec has_order = order.purchases.any(it => it.batch(year).ordered > 0)
+  claim if has_order { result.delivery == rates.delivery_price } else { result.delivery == 0 }
   claim result.subtotal == result.plants + result.guards + result.mulch + result.delivery
+  claim is_nearest_cent(result.contingency, result.subtotal.units * rates.contingency_percent, 100)
+  spec taxed = result.subtotal.units + result.contingency.units
+  claim if rates.adds_gst { is_nearest_cent(result.gst, taxed * 15, 100) } else { result.gst == 0 }
   claim result.total == result.subtotal + result.contingency + result.gst
 
+  // The charity is never left short of its bills, and the funder never pays for an idle year.
+  claim 0 <= result.plants <= result.subtotal <= result.total
+  claim if order.is_idle(year) { result.total == 0 }
+
+  proof idle_year_orders_nothing(order, year)
   plants = order.purchases.sum(it => it.cost(year))
   guard_cost = rates.guard_price * guards(order, year)
   mulch_cost =
@@ -79,10 +99,21 @@ pub fn costs(order: Order, year: Year, rates: Rates) -> Costs {
 }
 
 pub fn three_year_cost(order: Order, rates: Rates) -> Nzd {
+  claim result
+    == costs(order, :first, rates).total
+      + costs(order, :second, rates).total
+      + costs(order, :third, rates).total
+
   Year.all.sum(year => costs(order, year, rates).total)
 }
 
-fn percent_of(amount: Nzd, percent: Int) -> Nzd { (amount * percent).div(100, :half_up) }
+fn percent_of(amount: Nzd, percent: Int) -> Nzd {
+  claim if amount >= 0 and percent >= 0 {
+    result >= 0 and is_nearest_cent(result, amount.units * percent, 100)
+  }
+
+  (amount * percent).div(100, :half_up)
+}
 
 pub fn work(order: Order, year: Year, rates: Rates) -> Work {
   spec planting = order.plantings.sum(it => minutes_of_work(it, year, rates))

@@ -91,7 +91,16 @@ pub fn Order.spots(self) -> Int { @plantings.sum(it => it.area.spots()) }
 
 pub fn Order.square_metres(self) -> Int { @plantings.sum(it => it.area.square_metres) }
 
-pub fn Order.trays(self, year: Year) -> Int { @purchases.sum(it => it.batch(year).trays) }
+// Whether all of a year's drop-off lists are empty.
+pub spec fn Order.is_idle(self, year: Year) -> Bool {
+  every it in @plantings { it.listed(year) == 0 }
+}
+
+pub fn Order.trays(self, year: Year) -> Int {
+  claim (result > 0) == @purchases.any(it => it.batch(year).ordered > 0)
+
+  @purchases.sum(it => it.batch(year).trays)
+}
 
 pub fn Order.ordered(self, year: Year) -> Int { @purchases.sum(it => it.batch(year).ordered) }
 

@@ -6,7 +6,7 @@ import ./species { Year }
 
 // The spots that get a guard in a year.
 pub spec fn guarded(planting: Planting, year: Year) -> Int {
-  claim result >= 0
+  claim 0 <= result <= planting.listed(year)
 
   if not planting.area.has_guards { return 0 }
   planting.allocations.sum(it => if it.species.needs_guard and it.year == year { it.spots } else { 0 })
@@ -33,7 +33,6 @@ pub fn guards_for(allocation: Allocation, area: Area, year: Year) -> Int {
 
 pub fn guards(planting: Planting, year: Year) -> Int {
   claim result == guarded(planting, year)
-  claim result <= planting.listed(year)
 
   planting.allocations.sum(it => guards_for(it, planting.area, year))
 }

@@ -54,3 +54,9 @@ proof fn counted_once(purchases: [Purchase], id: Int, plants: Int) {
 
   if purchases.size > 0 { counted_once(purchases[..purchases.size - 1], id, plants) }
 }
+
+pub proof fn idle_year_orders_nothing(order: Order, year: Year) {
+  claim if order.is_idle(year) { every it in order.purchases { it.batch(year).ordered == 0 } }
+
+  pooling_keeps_every_plant(order, year)
+}
