@@ -1,13 +1,21 @@
 // Compares generated sites with a slow model that handles one plant at a time.
 import ./area { Area, Parts, Percent }
+import ./budget { Costs, Work }
 import ./plan { Plan }
-import ./species { Ground, Species, Year }
+import ./rates { Rates }
+import ./species { Ground, Nzd, Price, Species, Year }
 
 type SmallTray = Int where 1 <= it <= 50
 type SmallSize = Int where 1 <= it <= 150
 type Centimetres = Int where 60 <= it <= 300
 
-data DrawnSpecies { suits: [Bool; 3], year: Year, tray_size: SmallTray }
+data DrawnSpecies {
+  suits: [Bool; 3],
+  year: Year,
+  tray_size: SmallTray,
+  price: Price,
+  needs_guard: Bool,
+}
 
 data DrawnArea {
   ground: Ground,
@@ -15,6 +23,8 @@ data DrawnArea {
   spacing: Centimetres,
   loss: Percent,
   is_sheltered: Bool,
+  has_guards: Bool,
+  has_mulch: Bool,
   parts: [Parts; 4],
 }
 
@@ -28,6 +38,8 @@ fn plan_of(catalogue: [DrawnSpecies], areas: [DrawnArea]) -> Plan {
       grounds,
       earliest_year: drawn.year,
       tray_size: drawn.tray_size,
+      price: drawn.price,
+      needs_guard: drawn.needs_guard,
     })
   }
 
@@ -40,6 +52,8 @@ fn plan_of(catalogue: [DrawnSpecies], areas: [DrawnArea]) -> Plan {
       spacing: area.Metres.units(drawn.spacing),
       loss_percent: drawn.loss,
       is_sheltered: drawn.is_sheltered,
+      has_guards: drawn.has_guards,
+      has_mulch: drawn.has_mulch,
       mix: Map.of(plan.catalogue, it => (it.id, drawn.parts[it.id - 1])),
     })
   }
@@ -106,4 +120,129 @@ test "the order matches one that's filled a plant at a time" (
 
     expect Year.all.sum(year => purchase.batch(year).spare) == spare
   }
+}
+
+// What one year uses up.
+data Used {
+  trays: Int = 0,
+  cents_for_trays: Int = 0,
+  guards: Int = 0,
+  litres: Int = 0,
+  planting_minutes: Int = 0,
+  weeding_minutes: Int = 0,
+}
+
+fn Used.put_in(edit self, species: DrawnSpecies, drawn: DrawnArea, is_new: Bool, rates: Rates) {
+  @planting_minutes += rates.planting_minutes
+  if is_new and drawn.has_guards and species.needs_guard {
+    @guards += 1
+    @planting_minutes += rates.guard_minutes
+  }
+
+  if drawn.has_mulch {
+    @litres += rates.mulch_litres
+    @planting_minutes += rates.mulch_minutes
+  }
+}
+
+// Walks the site each year, and opens a tray whenever it runs out of a species.
+fn used_by_year(
+  catalogue: [DrawnSpecies],
+  areas: [DrawnArea],
+  holds_leftovers: Bool,
+  rates: Rates,
+) -> List<Used> {
+  var years = List.filled(3, Used {})
+  for index, species in catalogue {
+    spots = areas.map(drawn => spots_by_species(drawn, catalogue)[index])
+    var dead = List.filled(areas.size, 0), in_open_tray = 0
+    for year in 0..3 {
+      edit used = years[year]
+      for at, drawn in areas {
+        start = if drawn.is_sheltered { 0 } else { Int(species.year) }
+        if year < start { continue }
+        empty_spots = if year == start { spots[at] } else { dead[at] }
+        for _ in 0..empty_spots {
+          if in_open_tray == 0 {
+            in_open_tray = species.tray_size
+            used.trays += 1
+            used.cents_for_trays += species.tray_size * species.price.units
+          }
+
+          in_open_tray -= 1
+          used.put_in(species, drawn, year == start, rates)
+        }
+
+        used.weeding_minutes += spots[at] * rates.weeding_minutes
+        dead[at] = rounded_up(empty_spots * drawn.loss, 100)
+      }
+
+      if not holds_leftovers { in_open_tray = 0 }
+    }
+  }
+
+  years
+}
+
+fn rounded_up(amount: Int, divisor: Int) -> Int { (amount + divisor - 1) / divisor }
+
+fn Used.costs(self, rates: Rates) -> Costs {
+  guards = @guards * rates.guard_price.units
+  mulch = (rounded_up(@litres, 100) * rates.mulch_price_per_cubic_metre.units + 5) / 10
+  delivery = if @trays > 0 { rates.delivery_price.units } else { 0 }
+  subtotal = @cents_for_trays + guards + mulch + delivery
+  with_contingency = (subtotal * (100 + rates.contingency_percent) + 50) / 100
+  total = if rates.adds_gst { (with_contingency * 115 + 50) / 100 } else { with_contingency }
+  Costs {
+    plants: Nzd.units(@cents_for_trays),
+    guards: Nzd.units(guards),
+    mulch: Nzd.units(mulch),
+    delivery: Nzd.units(delivery),
+    subtotal: Nzd.units(subtotal),
+    contingency: Nzd.units(with_contingency - subtotal),
+    gst: Nzd.units(total - with_contingency),
+    total: Nzd.units(total),
+  }
+}
+
+fn Used.work(self, rates: Rates) -> Work {
+  planting_hours = rounded_up(@planting_minutes, 60)
+  weeding_hours = rounded_up(@weeding_minutes, 60)
+  hours = planting_hours + weeding_hours
+  planting_days = rounded_up(@planting_minutes, rates.crew_size * rates.day_hours * 60)
+  value = Nzd.units(hours * rates.hour_value.units)
+  Work { planting_hours, weeding_hours, hours, planting_days, value }
+}
+
+test "the budget matches one that's run up a plant at a time" (
+  catalogue: [DrawnSpecies; 4],
+  areas: [DrawnArea; 3],
+  holds_leftovers: Bool,
+  rates: Rates,
+) {
+  var plan = plan_of(catalogue, areas)
+  plan.holds_leftovers = holds_leftovers
+  order = plan.order()
+  years = used_by_year(catalogue, areas, holds_leftovers, rates)
+  for year in Year.all {
+    expect budget.costs(order, year, rates) == years[Int(year)].costs(rates)
+    expect budget.work(order, year, rates) == years[Int(year)].work(rates)
+  }
+
+  expect budget.three_year_cost(order, rates) == years.sum(it => it.costs(rates).total)
+}
+
+test "holding leftovers saves what the model does, and never costs more" (
+  catalogue: [DrawnSpecies; 4],
+  areas: [DrawnArea; 3],
+  holds_leftovers: Bool,
+  rates: Rates,
+) {
+  var plan = plan_of(catalogue, areas)
+  plan.holds_leftovers = holds_leftovers
+  plan.rates = rates
+  if_left_spare = used_by_year(catalogue, areas, false, rates).sum(it => it.costs(rates).total)
+  if_held = used_by_year(catalogue, areas, true, rates).sum(it => it.costs(rates).total)
+  expect plan.saving_from_leftovers() == if_left_spare - if_held
+  expect plan.saving_from_leftovers() >= 0
 }
