@@ -1,0 +1,167 @@
+// Holds what's printed to the brief's three rules, and the sheets to each other. The checks go by
+// what was entered and what the page shows, and call none of the arithmetic in rules/.
+import test_tabs { BrowserTab }
+import ./page_helpers { open_plan }
+import ./rules/area { Area }
+import ./rules/fixtures
+import ./rules/plan { Plan }
+import ./rules/species { Species }
+import ./rules/starters
+import ./sheet_reader { Docket, DocketRow, OpenSpots, OrderRow, Sheets, YearSheets, read_sheets }
+
+with test_tabs
+
+// A table gives a species' name and then its botanical name.
+fn species_called(plan: Plan, shown: Str) -> Species {
+  plan.catalogue.first_where(it => "{it.name} {it.botanical_name}".trim() == shown)
+    else panic("the sheets name only the plan's species")
+}
+
+fn is_plantable(area: Area, plan: Plan) -> Bool {
+  plan.catalogue.any(it => it.grounds.has(area.ground) and (area.mix.get(it.id) else 0) > 0)
+}
+
+fn planted_areas(plan: Plan) -> List<Area> { plan.areas.filter(it => is_plantable(it, plan)) }
+
+fn new_rows(docket: Docket) -> List<DocketRow> {
+  docket.rows.filter(it => it.kind != "Replacements")
+}
+
+fn expect_each_area_is_listed_or_named_as_left_out(sheets: Sheets, plan: Plan) {
+  for at, year in sheets.years {
+    expect year.dockets.map(it => "{it.area}: {it.caption}") == planted_areas(plan)
+      .map(it => "{it.name}: Year {at + 1} · {it.ground.label} ground · Plant {it.spacing} m apart")
+  }
+
+  left_out = plan.areas.filter(it => not is_plantable(it, plan))
+  expect sheets.csv_notes
+    == left_out.map(it => "This order leaves out {it.name}, which has no suited species.")
+  for alerts in sheets.alerts {
+    expect alerts == left_out.map(
+      it => "These figures leave out {it.name}, because its mix has no species for {it.ground.name} ground."
+    )
+  }
+}
+
+// Each year, a spot has either been planted or is left open for the species that later fills it.
+fn expect_counts_add_up_to_spots(sheets: Sheets, plan: Plan) {
+  for place, area in planted_areas(plan) {
+    spots = area.square_metres * 10_000 / area.spacing.units / area.spacing.units
+    dockets = sheets.years.map(it => copy it.dockets[place])
+    for at, docket in dockets {
+      planted = dockets[..at + 1].flat_map(new_rows).sum(it => it.plants)
+      expect planted + docket.left_open.sum(it => it.spots) == spots
+      for later in at + 1..3 {
+        expect docket.left_open.filter(it => it.until_year == later + 1)
+          == new_rows(dockets[later]).map(it => OpenSpots {
+            species: species_called(plan, it.species).name,
+            spots: it.plants,
+            until_year: later + 1,
+          })
+      }
+    }
+
+    expect dockets[2].left_open == []
+  }
+}
+
+fn expect_species_suit_their_ground_and_year(sheets: Sheets, plan: Plan) {
+  for at, year in sheets.years {
+    for place, area in planted_areas(plan) {
+      for row in year.dockets[place].rows {
+        species = species_called(plan, row.species)
+        expect species.grounds.has(area.ground)
+        expect area.is_sheltered or species.earliest_year.number <= at + 1
+      }
+    }
+  }
+}
+
+// Follows each species' stock from the nursery to the drop-off lists, year by year.
+fn expect_every_plant_is_assigned_or_spare(sheets: Sheets, plan: Plan) {
+  for species in plan.catalogue {
+    var in_hand = 0
+    for year in sheets.years {
+      dropped_off = year.dockets
+        .flat_map(it => it.rows)
+        .filter(it => species_called(plan, it.species) == species)
+        .sum(it => it.plants)
+      rows = year.order.filter(it => species_called(plan, it.species) == species)
+      expect rows.size == if dropped_off + in_hand > 0 { 1 } else { 0 }
+      row = rows.first() else continue
+      expect (row.in_hand, row.assigned) == (in_hand, dropped_off)
+      expect row.in_hand + row.ordered == row.assigned + row.held_over + row.spare
+      expect (row.tray_size, row.price) == (species.tray_size, species.price.units)
+      expect (row.ordered, row.cost) == (row.trays * row.tray_size, row.ordered * row.price)
+      in_hand = row.held_over
+    }
+
+    expect in_hand == 0
+  }
+}
+
+fn expect_csv_and_headings_match_the_order(year: YearSheets) {
+  expect year.csv == year.order
+  expect year.order_totals == [
+    year.order.sum(it => it.trays),
+    year.order.sum(it => it.ordered),
+    year.order.sum(it => it.spare),
+    year.order.sum(it => it.cost),
+  ]
+}
+
+fn expect_loads_match_their_rows(year: YearSheets, plan: Plan) {
+  for place, area in planted_areas(plan) {
+    docket = year.dockets[place]
+    expect docket.plants == docket.rows.sum(it => it.plants)
+    expect docket.guards == docket.rows.filter(it => it.kind == "New, guarded").sum(it => it.plants)
+    expect docket.litres == if area.has_mulch { docket.plants * plan.rates.mulch_litres } else { 0 }
+    for row in docket.rows {
+      tray_size = species_called(plan, row.species).tray_size
+      expect row.trays * tray_size + row.loose == row.plants and row.loose < tray_size
+    }
+  }
+}
+
+// What the trailer's list should say for one column of the order.
+fn tally(title: Str, rows: [OrderRow], plan: Plan, column: fn(OrderRow) -> Int) -> List<Text> {
+  total = rows.sum(column)
+  var lines: List<Text> = [
+    "{title}: {total.with_commas()} {if total == 1 { "plant" } else { "plants" }}",
+  ]
+  for row in rows.filter(it => column(it) > 0) {
+    species = species_called(plan, row.species)
+    grounds = species.grounds.map(it => "{it.name}").join(" or ")
+    lines.push("{column(row).with_commas()} {species.name} for {grounds} ground")
+  }
+
+  lines
+}
+
+fn expect_trailer_matches_the_order(year: YearSheets, plan: Plan) {
+  expect year.spare == tally("Spare", year.order, plan, it => it.spare)
+  if plan.holds_leftovers {
+    expect year.held == tally("To pot on for later years", year.order, plan, it => it.held_over)
+  } else {
+    expect year.held == []
+  }
+}
+
+fn expect_sound_sheets(tab: BrowserTab, plan: Plan) {
+  sheets = read_sheets(tab)
+  expect_each_area_is_listed_or_named_as_left_out(sheets, plan)
+  expect_counts_add_up_to_spots(sheets, plan)
+  expect_species_suit_their_ground_and_year(sheets, plan)
+  expect_every_plant_is_assigned_or_spare(sheets, plan)
+  for year in sheets.years {
+    expect_csv_and_headings_match_the_order(year)
+    expect_loads_match_their_rows(year, plan)
+    expect_trailer_matches_the_order(year, plan)
+  }
+}
+
+test "the sheets of hand-made plans keep the rules, and agree" {
+  plan =
+    each(starters.example_plan(), fixtures.small_plan(), fixtures.gap_year_plan(), Plan("Empty"))
+  expect_sound_sheets(open_plan(plan), plan)
+}
