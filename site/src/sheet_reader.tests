@@ -2,6 +2,7 @@
 // Money is in cents.
 import csv
 import test_tabs { BrowserTab, css }
+import ./page_helpers { rows }
 
 pub data OrderRow {
   species: Text,
@@ -48,6 +49,30 @@ pub data Sheets {
   csv_notes: List<Text>,
   // The alerts on each sheet.
   alerts: List<List<Text>>,
+  costs: BudgetTable,
+  quantities: BudgetTable,
+  work: BudgetTable,
+  headline: Headline,
+}
+
+// The figures at the top of every sheet.
+pub data Headline {
+  spots: Int,
+  square_metres: Int,
+  cost: Int,
+  plants: Int,
+  trays: Int,
+  hours: Int,
+  days: Int,
+}
+
+// Each line has a figure for each year, and then their total.
+pub data BudgetTable { lines: Map<Text, List<Int>> }
+
+// The three years' figures.
+pub fn BudgetTable.years(self, label: Str) -> List<Int> {
+  line = @lines.get(label) else panic("the budget has that line")
+  line[..3]
 }
 
 pub fn read_sheets(tab: BrowserTab) -> Sheets {
@@ -79,12 +104,45 @@ pub fn read_sheets(tab: BrowserTab) -> Sheets {
   }
 
   csv_notes = lines[1..].map(it => copy it[0]).filter(it => it is not "1" | "2" | "3")
-  Sheets { years, csv_notes, alerts }
+  tab.click("Budget")
+  alerts.push(tab.texts(css(".alert")))
+  Sheets {
+    years,
+    csv_notes,
+    alerts,
+    costs: read_budget_table(tab, "costs"),
+    quantities: read_budget_table(tab, "quantities"),
+    work: read_budget_table(tab, "work"),
+    headline: read_headline(tab),
+  }
+}
+
+fn read_headline(tab: BrowserTab) -> Headline {
+  shown = tab.texts(css(".about .muted, .figures dd")).flat_map(it => figures(it))
+  [spots, square_metres, cost, plants, trays, hours, days] =
+    shown else panic("it has seven figures")
+  Headline { spots, square_metres, cost, plants, trays, hours, days }
+}
+
+fn read_budget_table(tab: BrowserTab, id: Str) -> BudgetTable {
+  var lines = Map<Text, List<Int>>()
+  for row in rows(tab, id) {
+    (label, some(cells)) = row.cut_text(" | ") else panic("a line has figures")
+    lines[label] = figures(cells)
+  }
+
+  BudgetTable { lines }
 }
 
 // The numbers in a text, without their commas and points.
 fn figures(text: Str) -> List<Int> {
-  text.replace("$", "").replace(",", "").replace(".", "").split(' ').list().filter_map(it => it.to_int())
+  text
+    .replace("$", "")
+    .replace(",", "")
+    .replace(".", "")
+    .split(' ')
+    .list()
+    .filter_map(it => it.to_int())
 }
 
 expect figures("2 trays · -9 spare · $1,204.50") == [2, -9, 120450]

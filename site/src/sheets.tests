@@ -5,6 +5,7 @@ import ./page_helpers { open_plan }
 import ./rules/area { Area }
 import ./rules/fixtures
 import ./rules/plan { Plan }
+import ./rules/rates { Rates }
 import ./rules/species { Species }
 import ./rules/starters
 import ./sheet_reader { Docket, DocketRow, OpenSpots, OrderRow, Sheets, YearSheets, read_sheets }
@@ -147,6 +148,82 @@ fn expect_trailer_matches_the_order(year: YearSheets, plan: Plan) {
   }
 }
 
+fn expect_budget_buys_what_is_ordered_and_dropped_off(sheets: Sheets) {
+  (table, years) = (sheets.quantities, sheets.years)
+  new_plants = years.map(year => year.dockets.flat_map(new_rows).sum(it => it.plants))
+  expect table.years("Plants for new spots") == new_plants
+  expect table.years("Replacements for losses")
+    == List.filled_by(3, at => years[at].dockets.sum(it => it.plants) - new_plants[at])
+  expect table.years("Spare plants") == years.map(year => year.order.sum(it => it.spare))
+  expect table.years("Plants ordered") == years.map(year => year.order.sum(it => it.ordered))
+  expect table.years("Guards") == years.map(year => year.dockets.sum(it => it.guards))
+  expect table.years("Mulch") == years.map(year => year.dockets.sum(it => it.litres).ceil_div(100))
+  held = years.map(year => year.order.sum(it => it.held_over))
+  if held.sum() > 0 {
+    expect table.years("Held over for a later year") == held
+    expect table.years("Less those held from last year") == [0, -held[0], -held[1]]
+  } else {
+    expect not table.lines.has("Held over for a later year")
+  }
+}
+
+fn expect_budget_pays_for_what_it_buys(sheets: Sheets, rates: Rates) {
+  var three_years = 0
+  for at, year in sheets.years {
+    plants = year.order.sum(it => it.cost)
+    guards = sheets.quantities.years("Guards")[at] * rates.guard_price.units
+    mulch =
+      (sheets.quantities.years("Mulch")[at] * rates.mulch_price_per_cubic_metre.units + 5) / 10
+    delivery = if year.order.any(it => it.trays > 0) { rates.delivery_price.units } else { 0 }
+    subtotal = plants + guards + mulch + delivery
+    contingency = (subtotal * rates.contingency_percent + 50) / 100
+    gst = if rates.adds_gst { ((subtotal + contingency) * 15 + 50) / 100 } else { 0 }
+    total = subtotal + contingency + gst
+    var lines: List<(Text, Int)> = [
+      ("Plants, in whole trays", plants),
+      ("Guards and stakes", guards),
+      ("Mulch", mulch),
+      ("Delivery", delivery),
+      ("Subtotal", subtotal),
+      ("Contingency at {rates.contingency_percent}%", contingency),
+    ]
+    if rates.adds_gst { lines.push(("GST at 15%", gst)) }
+    lines.push(("Total, {if rates.adds_gst { "including" } else { "excluding" }} GST", total))
+    expect sheets.costs.lines.map((label, figures) => (copy label, figures[at])) == lines
+    three_years += total
+  }
+
+  expect sheets.headline.cost == three_years
+}
+
+fn expect_hours_match_the_lists(sheets: Sheets, rates: Rates) {
+  var planted = 0, all_hours = 0, all_days = 0
+  for at, year in sheets.years {
+    planted += year.dockets.flat_map(new_rows).sum(it => it.plants)
+    planting = year.dockets.sum(it => it.minutes).ceil_div(60)
+    weeding = (planted * rates.weeding_minutes).ceil_div(60)
+    days = planting.ceil_div(rates.crew_size * rates.day_hours)
+    hours = planting + weeding
+    expect sheets.work.lines.map((_, figures) => figures[at])
+      == [planting, weeding, hours, days, hours * rates.hour_value.units]
+    all_hours += hours
+    all_days += days
+  }
+
+  expect (sheets.headline.hours, sheets.headline.days) == (all_hours, all_days)
+}
+
+fn expect_totals_add_up_the_years(sheets: Sheets, plan: Plan) {
+  for table in [sheets.costs, sheets.quantities, sheets.work] {
+    for _, figures in table.lines { expect figures[3..] == [figures[..3].sum()] }
+  }
+
+  expect sheets.headline.spots == sheets.quantities.years("Plants for new spots").sum()
+  expect sheets.headline.square_metres == planted_areas(plan).sum(it => it.square_metres)
+  expect sheets.headline.plants == sheets.quantities.years("Plants ordered").sum()
+  expect sheets.headline.trays == sheets.years.flat_map(it => it.order).sum(it => it.trays)
+}
+
 fn expect_sound_sheets(tab: BrowserTab, plan: Plan) {
   sheets = read_sheets(tab)
   expect_each_area_is_listed_or_named_as_left_out(sheets, plan)
@@ -158,6 +235,11 @@ fn expect_sound_sheets(tab: BrowserTab, plan: Plan) {
     expect_loads_match_their_rows(year, plan)
     expect_trailer_matches_the_order(year, plan)
   }
+
+  expect_budget_buys_what_is_ordered_and_dropped_off(sheets)
+  expect_budget_pays_for_what_it_buys(sheets, plan.rates)
+  expect_hours_match_the_lists(sheets, plan.rates)
+  expect_totals_add_up_the_years(sheets, plan)
 }
 
 test "the sheets of hand-made plans keep the rules, and agree" {

@@ -9,7 +9,11 @@ pub spec fn guarded(planting: Planting, year: Year) -> Int {
   claim 0 <= result <= planting.listed(year)
 
   if not planting.area.has_guards { return 0 }
-  planting.allocations.sum(it => if it.species.needs_guard and it.year == year { it.spots } else { 0 })
+  planting.allocations.sum(it => if it.species.needs_guard and it.year == year {
+    it.spots
+  } else {
+    0
+  })
 }
 
 // The plants that get mulch in a year.

@@ -56,7 +56,9 @@ proof fn counted_once(purchases: [Purchase], id: Int, plants: Int) {
 }
 
 pub proof fn idle_year_orders_nothing(order: Order, year: Year) {
-  claim if order.is_idle(year) { every it in order.purchases { it.batch(year).ordered == 0 } }
+  claim if order.is_idle(year) {
+    every it in order.purchases { it.batch(year).ordered == 0 }
+  }
 
   pooling_keeps_every_plant(order, year)
 }
