@@ -5,6 +5,7 @@ import ./page_helpers { open_plan }
 import ./rules/area { Area }
 import ./rules/fixtures
 import ./rules/plan { Plan }
+import ./rules/random_plans { fixed_seeds, random_plan }
 import ./rules/rates { Rates }
 import ./rules/species { Species }
 import ./rules/starters
@@ -245,5 +246,49 @@ fn expect_sound_sheets(tab: BrowserTab, plan: Plan) {
 test "the sheets of hand-made plans keep the rules, and agree" {
   plan =
     each(starters.example_plan(), fixtures.small_plan(), fixtures.gap_year_plan(), Plan("Empty"))
+  expect_sound_sheets(open_plan(plan), plan)
+}
+
+test "the sheets of generated plans keep the rules, and agree" {
+  set_time_limit(5m)
+  plan = random_plan(each(0..fixed_seeds))
+  expect_sound_sheets(open_plan(plan), plan)
+}
+
+test "the sheets follow a change to a species' ground, and its undoing" {
+  set_time_limit(5m)
+  plan = random_plan(each(0..5))
+  (species, ground) = (plan.catalogue[0], plan.areas[0].ground)
+  var changed = copy plan
+  changed.change_species(species.id, it => it.mark(ground, not species.grounds.has(ground)))
+  tab = open_plan(plan)
+  tab.click("Species")
+  tab.click("{species.name} suits {ground.name} ground")
+  expect_sound_sheets(tab, changed)
+  tab.click("Undo")
+  expect_sound_sheets(tab, plan)
+}
+
+test "the sheets are exact to the cent for the largest areas and the highest prices" {
+  var plan = Plan("Largest")
+  plan.rates = Rates {
+    guard_price: 10_000,
+    mulch_litres: 500,
+    mulch_price_per_cubic_metre: 10_000,
+    delivery_price: 10_000,
+    contingency_percent: 100,
+    planting_minutes: 120,
+    guard_minutes: 120,
+    mulch_minutes: 120,
+    weeding_minutes: 120,
+    hour_value: 10_000,
+  }
+
+  id = plan.add_species(Species { ..fixtures.manuka, price: 9_999.99, tray_size: 499 })
+  var area = Area { ..fixtures.bank(), square_metres: 10_000_000, spacing: 0.2, loss_percent: 100 }
+  area.mix[id] = 100
+
+  // Four such areas cost more cents than a JavaScript number can count.
+  for _ in 0..4 { plan.add_area(area) }
   expect_sound_sheets(open_plan(plan), plan)
 }

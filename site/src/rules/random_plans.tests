@@ -1,0 +1,106 @@
+// Whole plans from a seed. A page test only has time for a few dozen, so they lean toward the odd
+// cases: tiny areas, no losses, late species and mixes that ask for an unsuited species.
+import random { Rng }
+import ./area { Area, Metres, Parts }
+import ./plan { Plan }
+import ./rates { Rates }
+import ./species { Ground, Nzd, Species, Year }
+
+// The seeds from 0 up to this are tried on every run.
+pub const fixed_seeds = 40
+
+const species_names: List<Text> = ["Pūrei", "Tī kōuka", "Mānuka", "Māhoe", "Nīkau"]
+const area_names: List<Text> = ["Edge", "Bank, north", "The \"Knob\"", "Edge"]
+
+fn one_of(edit rng: Rng, choices: [Int]) -> Int { choices[rng.below(choices.size)] }
+
+fn random_species(edit rng: Rng, name: Str) -> Species {
+  Species {
+    id: 0,
+    name,
+    botanical_name: if rng.chance(0.5) { "Planta \"nova\", var. alba" } else { "" },
+    grounds: Ground.all.filter(_ => rng.chance(0.65)),
+    earliest_year: Year.all[rng.below(3)],
+    needs_guard: rng.chance(0.6),
+    tray_size: one_of(edit rng, [1, 7, 12, 24, 90]),
+    price: Nzd.units(rng.below(1200)),
+  }
+}
+
+fn random_area(edit rng: Rng, name: Str, catalogue: [Species]) -> Area {
+  var mix = Map<Int, Parts>()
+  for species in catalogue {
+    if rng.chance(0.85) { mix[species.id] = one_of(edit rng, [0, 1, 1, 7, 30, 100]) }
+  }
+
+  largest = one_of(edit rng, [10, 60, 9000])
+  Area {
+    id: 0,
+    name,
+    ground: Ground.all[rng.below(3)],
+    square_metres: 1 + rng.below(largest),
+    spacing: Metres.units(20 + rng.below(230)),
+    loss_percent: one_of(edit rng, [0, 0, 10, 35, 100]),
+    has_guards: rng.chance(0.6),
+    has_mulch: rng.chance(0.6),
+    is_sheltered: rng.chance(0.35),
+    mix,
+  }
+}
+
+fn random_rates(edit rng: Rng) -> Rates {
+  Rates {
+    guard_price: Nzd.units(rng.below(400)),
+    mulch_litres: rng.below(30),
+    mulch_price_per_cubic_metre: Nzd.units(rng.below(9000)),
+    delivery_price: Nzd.units(rng.below(20_000)),
+    contingency_percent: rng.below(25),
+    adds_gst: rng.chance(0.5),
+    planting_minutes: rng.below(15),
+    guard_minutes: rng.below(6),
+    mulch_minutes: rng.below(6),
+    weeding_minutes: rng.below(10),
+    crew_size: 1 + rng.below(20),
+    day_hours: 1 + rng.below(8),
+    hour_value: Nzd.units(rng.below(4000)),
+  }
+}
+
+pub fn random_plan(seed: Int) -> Plan {
+  var rng = random.new(seed), plan = Plan("Generated")
+  plan.holds_leftovers = rng.chance(0.6)
+  plan.rates = random_rates(edit rng)
+  for name in species_names[rng.below(4)..] { plan.add_species(random_species(edit rng, name)) }
+  for name in area_names[rng.below(3)..] {
+    plan.add_area(random_area(edit rng, name, plan.catalogue))
+  }
+
+  // With no losses, a late species goes under cover in year 1, into the open in year 3, and nowhere
+  // in between.
+  if rng.chance(0.3) {
+    plan.holds_leftovers = true
+    plan.change_species(plan.catalogue[1].id, it => it.earliest_year = :third)
+    plan.add_area(Area { ..plan.areas[1], name: "Scrub", is_sheltered: true })
+    for id in plan.areas.map(it => it.id) { plan.change_area(id, it => it.loss_percent = 0) }
+  }
+
+  // Removing one leaves ids that aren't positions.
+  if rng.chance(0.3) { plan.remove_species(1) }
+  if rng.chance(0.3) { plan.remove_area(1) }
+  plan
+}
+
+test "the fixed seeds reach each of the odd cases" {
+  orders = List.filled_by(fixed_seeds, seed => random_plan(seed).order())
+  plantings = orders.flat_map(it => it.plantings)
+  allocations = plantings.flat_map(it => it.allocations)
+  second_batches = orders.flat_map(it => it.purchases).map(it => it.batch(:second))
+  expect orders.any(it => it.unplanted.size > 1)
+  expect orders.any(it => it.assigned(:second) > 0 and it.trays(:second) == 0)
+  expect plantings.any(it => it.area.spots() == 0)
+  expect allocations.any(it => it.year == :third and it.spots == 0)
+  expect allocations.any(it => it.year == :third and it.spots >= 1000)
+  expect second_batches.any(it => it.in_hand > 0 and it.assigned == 0)
+  expect second_batches.any(it => it.in_hand > 0 and it.trays > 0)
+  expect second_batches.any(it => it.held_over > 0 and it.spare > 0)
+}
