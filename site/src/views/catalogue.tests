@@ -1,5 +1,7 @@
+import json
 import test_tabs { css, role }
 import ../page_helpers { enter, headline, open_small_plan, rows }
+import ../rules/fixtures
 
 with test_tabs
 
@@ -73,4 +75,39 @@ test "a species that no longer needs a guard or shelter goes in at once, unguard
   tab.click("Save")
   tab.click("Drop-off lists")
   expect rows(tab, "docket-2")[1] == "Māhoe | 26 | 2 trays + 2 | New"
+}
+
+const changed_elsewhere =
+  "This species has changed since the form was opened. Cancel, and open it again."
+
+test "an open form doesn't put a species back on ground that another tab marked as unsuited" {
+  tab = open_small_plan()
+  tab.click("Species")
+  tab.click("Edit Mānuka")
+  var elsewhere = fixtures.small_plan()
+  elsewhere.change_species(fixtures.manuka.id, it => it.mark(:wet, false))
+  tab.store(:local, "plan", json.encode(elsewhere), is_heard: each(true, false))
+  enter(tab, "Price of a plant", "4")
+  expect tab.stored(:local, "plan") == json.encode(elsewhere)
+  expect tab.is_visible(changed_elsewhere)
+
+  tab.click("Cancel")
+  tab.click("Edit Mānuka")
+  enter(tab, "Price of a plant", "4")
+  expect tab.value("Price of Mānuka") == "4.00"
+  tab.click("Drop-off lists")
+  expect rows(tab, "docket-1") == ["Sedge | 100 | 2 trays + 20 | New"]
+}
+
+test "an open form doesn't overwrite a species that has since taken its id" {
+  tab = open_small_plan()
+  tab.click("Species")
+  tab.click("Edit Māhoe")
+  var elsewhere = fixtures.small_plan()
+  elsewhere.remove_species(fixtures.mahoe.id)
+  expect elsewhere.add_species(Species { ..fixtures.sedge, name: "Rush" }) == fixtures.mahoe.id
+  tab.store(:local, "plan", json.encode(elsewhere))
+  tab.click("Save")
+  expect tab.stored(:local, "plan") == json.encode(elsewhere)
+  expect tab.is_visible(changed_elsewhere)
 }

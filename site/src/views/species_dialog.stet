@@ -33,14 +33,16 @@ pub view SpeciesDialog(subject: Subject, on.close) {
     species = Species { ..@draft, name: unicode.trim(@draft.name) }
     @problem = problem_with(species, state.plan.catalogue)
     if @problem is not none { return }
-    is_new = subject is :new
-    state.change(plan => {
-      if is_new {
-        plan.add_species(species)
-      } else {
-        plan.change_species(species.id, it => it = copy species)
+    if subject is :existing(opened) {
+      // Another tab may have changed it since, and saving would bring back its old grounds.
+      state.change_species(opened.id, it => if it == opened { it = copy species })
+      if not state.plan.catalogue.has(species) {
+        @problem = "This species has changed since the form was opened. Cancel, and open it again."
+        return
       }
-    })
+    } else {
+      state.change(plan => { plan.add_species(species) })
+    }
 
     on.close()
   }
