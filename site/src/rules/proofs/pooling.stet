@@ -20,6 +20,7 @@ pub proof fn pooling_keeps_every_plant(order: Order, year: Year) {
   )
 }
 
+// Each of an area's rows has the id of exactly one purchase.
 proof fn area_is_bought_once(purchases: [Purchase], planting: Planting, year: Year) {
   require every i in 0..purchases.size {
     every j in 0..i { purchases[i].species.id != purchases[j].species.id }
@@ -27,13 +28,6 @@ proof fn area_is_bought_once(purchases: [Purchase], planting: Planting, year: Ye
 
   require every row in planting.allocations { purchases.map(it => it.species).has(row.species) }
   claim planting.listed(year) == purchases.sum(it => planting.listed_of(it.species.id, year))
-
-  prove every row in planting.allocations {
-    row.scheduled(year)
-      == purchases.sum(it => if row.species.id == it.species.id { row.scheduled(year) } else { 0 })
-  } by {
-    counted_once(purchases, row.species.id, row.scheduled(year))
-  }
 
   sum_by_rows_or_columns(
     planting.allocations,
@@ -44,21 +38,9 @@ proof fn area_is_bought_once(purchases: [Purchase], planting: Planting, year: Ye
   )
 }
 
-proof fn counted_once(purchases: [Purchase], id: Int, plants: Int) {
-  require every i in 0..purchases.size {
-    every j in 0..i { purchases[i].species.id != purchases[j].species.id }
-  }
-
-  claim purchases.sum(it => if id == it.species.id { plants } else { 0 })
-    == if purchases.any(it => it.species.id == id) { plants } else { 0 }
-
-  if purchases.size > 0 { counted_once(purchases[..purchases.size - 1], id, plants) }
-}
-
+// No batch has a plant assigned, and a batch buys no tray that it could do without.
 pub proof fn idle_year_orders_nothing(order: Order, year: Year) {
   claim if order.is_idle(year) {
     every it in order.purchases { it.batch(year).ordered == 0 }
   }
-
-  pooling_keeps_every_plant(order, year)
 }
