@@ -249,6 +249,15 @@ test "the sheets of hand-made plans keep the rules, and agree" {
   expect_sound_sheets(open_plan(plan), plan)
 }
 
+test "the sheets agree when nothing is held until year 2" {
+  var plan = fixtures.small_plan()
+  plan.holds_leftovers = true
+  plan.remove_species(fixtures.sedge.id)
+  plan.remove_species(fixtures.manuka.id)
+  expect (plan.order().held_over(:first), plan.order().held_over(:second)) == (0, 8)
+  expect_sound_sheets(open_plan(plan), plan)
+}
+
 test "the sheets of generated plans keep the rules, and agree" {
   set_time_limit(5m)
   plan = random_plan(each(0..fixed_seeds))

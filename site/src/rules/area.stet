@@ -37,6 +37,11 @@ pub fn Area.spots(self) -> Int {
   @square_metres * square_centimetres_in_a_metre / (centimetres * centimetres)
 }
 
-pub fn Area.parts_of(self, species: Species) -> Parts { @mix.get(species.id) else 0 }
+pub fn Area.parts_of(self, species: Species) -> Parts {
+  // The claims about shares go by this, so it has to be just what was entered.
+  claim if @mix.has(species.id) { @mix.get(species.id) == result } else { result == 0 }
+
+  @mix.get(species.id) else 0
+}
 
 pub fn Area.take_out(edit self, species_id: Int) { @mix.retain((id, _) => id != species_id) }

@@ -51,7 +51,7 @@ pub fn Order.new(areas: [Area], catalogue: [Species], holds_leftovers: Bool) -> 
   claim identical(result.unplanted, areas.filter(it => not can_be_filled(it, catalogue)))
   claim result.purchases.map(it => it.species) == catalogue
   claim every planting in result.plantings { follows_mix(planting, catalogue) }
-  claim holds_leftovers or every purchase in result.purchases { purchase.holds_nothing() }
+  claim every purchase in result.purchases { purchase.holds_as_chosen(holds_leftovers) }
 
   var plantings = List<Planting>(), unplanted = List<Area>()
   for at, area in areas {

@@ -41,7 +41,7 @@ pub fn Plan.order(self) -> Order {
   claim every planting in result.plantings { follows_mix(planting, @catalogue) }
 
   // The sheets have no place for held plants unless the plan holds its leftovers.
-  claim @holds_leftovers or every purchase in result.purchases { purchase.holds_nothing() }
+  claim every purchase in result.purchases { purchase.holds_as_chosen(@holds_leftovers) }
 
   Order(@areas, @catalogue, @holds_leftovers)
 }

@@ -45,8 +45,17 @@ pub fn Purchase.batch(self, year: Year) -> Batch {
   }
 }
 
-pub spec fn Purchase.holds_nothing(self) -> Bool {
-  every year: Year { @batch(year).in_hand == 0 and @batch(year).held_over == 0 }
+// Nothing is held unless that was chosen. If it was, just the leftovers that later years need are.
+pub spec fn Purchase.holds_as_chosen(self, holds_leftovers: Bool) -> Bool {
+  if not holds_leftovers {
+    return every year: Year { @batch(year).in_hand == 0 and @batch(year).held_over == 0 }
+  }
+
+  holds_for(@first, @second.assigned + @third.assigned) and holds_for(@second, @third.assigned)
+}
+
+spec fn holds_for(batch: Batch, needed_later: Int) -> Bool {
+  batch.held_over == needed_later or (batch.held_over < needed_later and batch.spare == 0)
 }
 
 pub fn Purchase.cost(self, year: Year) -> Nzd { @species.price * @batch(year).ordered }
@@ -56,14 +65,7 @@ pub fn buy(species: Species, needs: (Int, Int, Int), holds_leftovers: Bool) -> P
   require needs.0 >= 0 and needs.1 >= 0 and needs.2 >= 0
   claim result.species == species
   claim (result.first.assigned, result.second.assigned, result.third.assigned) == needs
-
-  // Nothing is held unless that was chosen, and then no plant that a later year needs is spare.
-  claim holds_leftovers or result.holds_nothing()
-  claim result.first.held_over <= needs.1 + needs.2 and result.second.held_over <= needs.2
-  claim if holds_leftovers {
-    (result.first.spare == 0 or result.first.held_over == needs.1 + needs.2)
-      and (result.second.spare == 0 or result.second.held_over == needs.2)
-  }
+  claim result.holds_as_chosen(holds_leftovers)
 
   (after_first, after_second) = if holds_leftovers { (needs.1 + needs.2, needs.2) } else { (0, 0) }
   first = Batch(species.tray_size, 0, needs.0, after_first)
