@@ -73,3 +73,11 @@ test "a change that this tab hasn't heard of yet isn't overwritten" {
   enter(tab, "Spacing", "2")
   expect tab.value("Size") == "400"
 }
+
+// A tab can't be killed here. :unsent is the one area whose latest text outlasts that.
+test "each change is saved where a crash can't take it back" {
+  tab = open_tab("/")
+  enter(tab, "Size", "50")
+  saved = json.try_decode<Plan>(tab.stored(:unsent, "plan") else "")
+  expect saved.map(it => it.areas[0].square_metres) == 50
+}
