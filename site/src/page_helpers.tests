@@ -6,7 +6,7 @@ import ./rules/plan { Plan }
 
 pub fn open_plan(plan: Plan) -> BrowserTab {
   tab = open_tab("/")
-  tab.store(:local, "plan", json.encode(plan))
+  tab.store(:unsent, "plan", json.encode(plan))
   tab.reload()
   tab
 }

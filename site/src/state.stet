@@ -12,13 +12,18 @@ var history = History<Plan>.new(max_steps: 200)
 // Whether the latest step is a slider's drag that's still going on.
 var is_sliding = false
 
+// Earlier versions of the page saved here. That plan is shown until the first change.
+live earlier = storage.slot("plan", starters.example_plan())
+
+// A killed browser can lose a minute of saves in any area but :unsent.
 // Undo would erase what another tab has just saved, so that tab's change clears the history.
-live store = storage.slot("plan", starters.example_plan(), on.outside_change: forget_history())
+live store =
+  storage.slot("plan", @earlier.value, area: :unsent, on.outside_change: forget_history())
 
 pub live plan = @store.value
 pub live order = @plan.order()
 pub live is_example = @plan.name == starters.example_plan().name
-pub live is_unreadable = @store.is_unreadable
+pub live is_unreadable = @store.is_unreadable or (@store.found is none and @earlier.is_unreadable)
 pub live can_undo = @history.can_undo()
 pub live can_redo = @history.can_redo()
 

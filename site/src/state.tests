@@ -1,5 +1,5 @@
 import json
-import test_tabs { BrowserTab, css, open_tab }
+import test_tabs { BrowserTab, css, open_blank_tab, open_tab }
 import ./page_helpers { enter, headline, open_small_plan }
 import ./rules/fixtures
 
@@ -69,7 +69,7 @@ test "a change that this tab hasn't heard of yet isn't overwritten" {
   tab = open_small_plan()
   elsewhere =
     json.encode(fixtures.small_plan()).replace(`"square_metres":100`, `"square_metres":400`)
-  tab.store(:local, "plan", elsewhere, is_heard: false)
+  tab.store(:unsent, "plan", elsewhere, is_heard: false)
   enter(tab, "Spacing", "2")
   expect tab.value("Size") == "400"
 }
@@ -80,4 +80,36 @@ test "each change is saved where a crash can't take it back" {
   enter(tab, "Size", "50")
   saved = json.try_decode<Plan>(tab.stored(:unsent, "plan") else "")
   expect saved.map(it => it.areas[0].square_metres) == 50
+}
+
+fn open_earlier_version(saved: Str) -> BrowserTab {
+  tab = open_blank_tab()
+  tab.store(:local, "plan", saved)
+  tab.visit("/")
+  tab
+}
+
+test "a plan that an earlier version of the page saved is carried on with" {
+  tab = open_earlier_version(json.encode(fixtures.small_plan()))
+  expect headline(tab) == ["$1,882.27", "352", "60"]
+  enter(tab, "Size", "50")
+  tab.click("Undo")
+  expect tab.value("Size") == "100"
+  tab.click("Redo")
+  tab.reload()
+  expect tab.texts(css(".area small")) == ["Wet · 50 m² · 50 spots", "Dry · 200 m² · 88 spots"]
+}
+
+test "an earlier version's plan that can't be read is reported, and left where it is" {
+  tab = open_earlier_version("\{")
+  expect tab.has_text(css(".alert"), "couldn't be read")
+  enter(tab, "Size", "50")
+  expect tab.count(css(".alert")) == 0 and tab.stored(:local, "plan") == "\{"
+}
+
+test "an earlier version's plan isn't passed off as the latest" {
+  tab = open_earlier_version(json.encode(fixtures.small_plan()))
+  tab.store(:unsent, "plan", "\{")
+  tab.reload()
+  expect tab.is_visible("The plan saved in this browser couldn't be read, so this is an older one.")
 }

@@ -86,9 +86,9 @@ test "an open form doesn't put a species back on ground that another tab marked 
   tab.click("Edit Mānuka")
   var elsewhere = fixtures.small_plan()
   elsewhere.change_species(fixtures.manuka.id, it => it.mark(:wet, false))
-  tab.store(:local, "plan", json.encode(elsewhere), is_heard: each(true, false))
+  tab.store(:unsent, "plan", json.encode(elsewhere), is_heard: each(true, false))
   enter(tab, "Price of a plant", "4")
-  expect tab.stored(:local, "plan") == json.encode(elsewhere)
+  expect tab.stored(:unsent, "plan") == json.encode(elsewhere)
   expect tab.is_visible(changed_elsewhere)
 
   tab.click("Cancel")
@@ -106,8 +106,8 @@ test "an open form doesn't overwrite a species that has since taken its id" {
   var elsewhere = fixtures.small_plan()
   elsewhere.remove_species(fixtures.mahoe.id)
   expect elsewhere.add_species(Species { ..fixtures.sedge, name: "Rush" }) == fixtures.mahoe.id
-  tab.store(:local, "plan", json.encode(elsewhere))
+  tab.store(:unsent, "plan", json.encode(elsewhere))
   tab.click("Save")
-  expect tab.stored(:local, "plan") == json.encode(elsewhere)
+  expect tab.stored(:unsent, "plan") == json.encode(elsewhere)
   expect tab.is_visible(changed_elsewhere)
 }

@@ -52,7 +52,7 @@ test "a plan that's replaced can be brought back" {
 
 test "the page says so if what was saved can't be read" {
   tab = open_tab("/")
-  tab.store(:local, "plan", "\{")
+  tab.store(:unsent, "plan", "\{")
   tab.reload()
   expect tab.is_visible("The plan saved in this browser couldn't be read, so this is the example.")
 }

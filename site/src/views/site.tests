@@ -23,9 +23,9 @@ test "an entry that makes no sense changes nothing" {
     ("Area name", " "),
   )
   tab = open_small_plan()
-  before = tab.stored(:local, "plan")
+  before = tab.stored(:unsent, "plan")
   enter(tab, field, typed)
-  expect tab.stored(:local, "plan") == before
+  expect tab.stored(:unsent, "plan") == before
 }
 
 test "a number that's refused says what's allowed, and the old one comes back" {

@@ -56,8 +56,9 @@ pub view Summary() {
     </dl>
   </header>
   if state.is_unreadable {
+    shown = if state.is_example { "the example" } else { "an older one" }
     <p class="alert warning" role="alert">
-      "The plan saved in this browser couldn't be read, so this is the example."
+      "The plan saved in this browser couldn't be read, so this is {shown}."
     </p>
   }
   for area in order.unplanted {
