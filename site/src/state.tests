@@ -113,3 +113,13 @@ test "an earlier version's plan isn't passed off as the latest" {
   tab.reload()
   expect tab.is_visible("The plan saved in this browser couldn't be read, so this is an older one.")
 }
+
+test "an area is brought back after a switch has been turned off and on again" {
+  tab = open_small_plan()
+  tab.click("Remove area")
+  tab.click("Guards")
+  tab.click("Guards")
+  tab.click("Bring it back")
+  expect tab.texts(css(".area b")) == ["Edge", "Bank"]
+  expect tab.stored(:unsent, "plan") == json.encode(fixtures.small_plan())
+}
