@@ -26,3 +26,12 @@ pub fn enter(tab: BrowserTab, field: Str, text: Str) {
   tab.type(field, text)
   tab.press("enter")
 }
+
+pub fn saved_plan(tab: BrowserTab) -> Plan {
+  json.try_decode<Plan>(tab.stored(:unsent, "plan") else "") else panic("a plan has been saved")
+}
+
+// Saves a plan as another tab would. A tab that's frozen doesn't hear of it.
+pub fn save_elsewhere(tab: BrowserTab, plan: Plan, is_heard: Bool = true) {
+  tab.store(:unsent, "plan", json.encode(plan), is_heard: is_heard)
+}

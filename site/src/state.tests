@@ -1,6 +1,6 @@
 import json
 import test_tabs { BrowserTab, css, open_blank_tab, open_tab }
-import ./page_helpers { enter, headline, open_small_plan }
+import ./page_helpers { enter, headline, open_small_plan, save_elsewhere, saved_plan }
 import ./rules/fixtures
 
 with test_tabs
@@ -78,8 +78,7 @@ test "a change that this tab hasn't heard of yet isn't overwritten" {
 test "each change is saved where a crash can't take it back" {
   tab = open_tab("/")
   enter(tab, "Size", "50")
-  saved = json.try_decode<Plan>(tab.stored(:unsent, "plan") else "")
-  expect saved.map(it => it.areas[0].square_metres) == 50
+  expect saved_plan(tab).areas[0].square_metres == 50
 }
 
 fn open_earlier_version(saved: Str) -> BrowserTab {
@@ -121,5 +120,47 @@ test "an area is brought back after a switch has been turned off and on again" {
   tab.click("Guards")
   tab.click("Bring it back")
   expect tab.texts(css(".area b")) == ["Edge", "Bank"]
-  expect tab.stored(:unsent, "plan") == json.encode(fixtures.small_plan())
+  expect saved_plan(tab) == fixtures.small_plan()
+}
+
+type Discarded = area | species | plan
+type LaterStep = flip_here | flip_elsewhere | undo | redo
+
+fn throw_away(tab: BrowserTab, discarded: Discarded) {
+  match discarded {
+    :area => tab.click("Remove area")
+    :species => for label in ["Species", "Edit Sedge", "Remove species"] { tab.click(label) }
+    :plan => {
+      for label in ["Plan", "New plan…"] { tab.click(label) }
+      enter(tab, "Site or project name", "Next")
+    }
+  }
+}
+
+fn take_step(tab: BrowserTab, step: LaterStep) {
+  match step {
+    :flip_here => tab.click("Add GST at 15%")
+    :flip_elsewhere => {
+      var flipped = saved_plan(tab)
+      flipped.rates.adds_gst = not flipped.rates.adds_gst
+      save_elsewhere(tab, flipped)
+    }
+    :undo => tab.press("control+z")
+    :redo => tab.press("control+shift+z")
+  }
+}
+
+test "whatever came between, the offer restores just what went, or says that it can't" {
+  set_time_limit(5m)
+  tab = open_small_plan()
+  throw_away(tab, each(Discarded.all))
+  without = saved_plan(tab)
+  tab.click("Rates")
+  take_step(tab, each(LaterStep.all))
+  take_step(tab, each(LaterStep.all))
+  latest = saved_plan(tab)
+  tab.click("Bring it back")
+  is_refused = tab.is_visible("The plan has changed since then. Use Undo to step back.")
+  expect is_refused == (latest != without)
+  expect saved_plan(tab) == if is_refused { latest } else { fixtures.small_plan() }
 }
