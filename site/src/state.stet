@@ -61,17 +61,20 @@ pub fn stop_sliding() { @is_sliding = false }
 
 // Makes a change that throws work away, and offers to take it back.
 pub fn discard(notice: Str, make_change: pure fn(edit Plan)) {
+  @store.read_again()
   before = copy @plan
   change(make_change)
-  if @plan != before { offer_undo(notice, copy @plan) }
+  if @plan != before { offer_to_restore(notice, before, copy @plan) }
 }
 
-action offer_undo(notice: Text, after: Plan) {
+// Restoring is a step of its own, since the history's latest step may be something else by then.
+action offer_to_restore(notice: Text, before: Plan, after: Plan) {
   restart if running
 
   if not await toasts.show_with_button(notice, "Bring it back") { return }
+  @store.read_again()
   if @plan == after {
-    undo()
+    change(it => it = copy before)
   } else {
     toasts.show("The plan has changed since then. Use Undo to step back.")
   }
