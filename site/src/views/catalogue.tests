@@ -1,6 +1,6 @@
 import json
 import test_tabs { css, role }
-import ../page_helpers { enter, headline, open_small_plan, rows }
+import ../page_helpers { enter, headline, open_small_plan, rows, save_elsewhere, saved_plan }
 import ../rules/fixtures
 
 with test_tabs
@@ -109,5 +109,18 @@ test "an open form doesn't overwrite a species that has since taken its id" {
   tab.store(:unsent, "plan", json.encode(elsewhere))
   tab.click("Save")
   expect tab.stored(:unsent, "plan") == json.encode(elsewhere)
+  expect tab.is_visible(changed_elsewhere)
+}
+
+test "an open form doesn't remove a species that has since taken its id" {
+  tab = open_small_plan()
+  tab.click("Species")
+  tab.click("Edit Māhoe")
+  var elsewhere = fixtures.small_plan()
+  elsewhere.remove_species(fixtures.mahoe.id)
+  expect elsewhere.add_species(Species { ..fixtures.sedge, name: "Rush" }) == fixtures.mahoe.id
+  save_elsewhere(tab, elsewhere)
+  tab.click("Remove species")
+  expect saved_plan(tab) == elsewhere
   expect tab.is_visible(changed_elsewhere)
 }
