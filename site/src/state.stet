@@ -32,39 +32,53 @@ fn forget_history() {
   @is_sliding = false
 }
 
-// Makes a change as one step of the history.
-pub fn change(make_change: pure fn(edit Plan)) {
+// Makes a change as one step of the history. Returns false if it's turned down, as in `slide`.
+pub fn change(make_change: pure fn(edit Plan)) -> ignorable Bool {
   stop_sliding()
-  slide(make_change)
+  is_made = slide(make_change)
   stop_sliding()
+  is_made
 }
 
 pub fn change_area(id: Int, make_change: pure fn(edit Area)) {
   change(plan => plan.change_area(id, make_change))
 }
 
-pub fn change_species(id: Int, make_change: pure fn(edit Species)) {
+pub fn change_species(id: Int, make_change: pure fn(edit Species)) -> ignorable Bool {
   change(plan => plan.change_species(id, make_change))
 }
 
-// Makes a change that shares its step with the others before `stop_sliding`.
-pub fn slide(make_change: pure fn(edit Plan)) {
-  @store.read_again()
+// Makes a change that shares its step with the others before `stop_sliding`. It's turned down if
+// this tab has missed another's save, since the ids on screen may now belong to something else.
+pub fn slide(make_change: pure fn(edit Plan)) -> ignorable Bool {
   before = copy @plan
+  @store.read_again()
+  if @plan != before {
+    say_turned_down()
+    return false
+  }
+
   @store.change(make_change)
-  if @is_sliding or @plan == before { return }
-  @history.record(before)
-  @is_sliding = true
+  if not @is_sliding and @plan != before {
+    @history.record(before)
+    @is_sliding = true
+  }
+
+  true
+}
+
+pub fn say_turned_down() {
+  toasts.show("Another tab has changed the plan, so that wasn't done.", kind: :error, duration: 8s)
 }
 
 pub fn stop_sliding() { @is_sliding = false }
 
 // Makes a change that throws work away, and offers to take it back.
-pub fn discard(notice: Str, make_change: pure fn(edit Plan)) {
-  @store.read_again()
+pub fn discard(notice: Str, make_change: pure fn(edit Plan)) -> ignorable Bool {
   before = copy @plan
-  change(make_change)
+  if not change(make_change) { return false }
   if @plan != before { offer_to_restore(notice, before, copy @plan) }
+  true
 }
 
 // Restoring is a step of its own, since the history's latest step may be something else by then.

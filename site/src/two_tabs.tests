@@ -66,3 +66,31 @@ test "a tab that missed a change catches up, and changes nothing that it wasn't 
   expect saved_plan(tab) == other_plan() and has_said_why(tab)
   expect tab.texts(css("h1")) == ["Other stream"]
 }
+
+test "a form whose change was turned down keeps what was typed, for another try" {
+  (openers, field, button) = each(
+    (["Species", "New species"], "Name", "Save"),
+    (["Plan", "New plan…"], "Site or project name", "Start"),
+    (["Site", "Rename the plan"], "Site or project name", "Rename"),
+  )
+  tab = open_small_plan()
+  for label in openers { tab.click(label) }
+  if button == "Save" { tab.click(css("dialog label", text: "Wet")) }
+  tab.type(field, "Pukatea")
+  var elsewhere = fixtures.small_plan()
+  elsewhere.holds_leftovers = true
+  save_elsewhere(tab, elsewhere, is_heard: false)
+  tab.click(button)
+  expect saved_plan(tab) == elsewhere and tab.value(field) == "Pukatea"
+  tab.click(button)
+  expect saved_plan(tab).name == "Pukatea" or saved_plan(tab).catalogue.last()?.name == "Pukatea"
+}
+
+test "a save that failed isn't taken for another tab's change" {
+  tab = open_small_plan()
+  tab.set_storage_full(true)
+  enter(tab, "Size", "40")
+  enter(tab, "Spacing", "2")
+  expect tab.is_visible("Gives 10 planting spots") and not has_said_why(tab)
+  expect tab.is_visible("Your changes couldn't be saved on this device.")
+}

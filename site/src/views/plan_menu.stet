@@ -11,17 +11,28 @@ import ../rules/starters
 import ../screens
 import ../state
 
-type Question = name_for_new | new_name | file_to_open
+type Question = name_for_new | new_name(old_name: Text) | file_to_open
 
 var question: Question? = none
 
 pub fn ask_for_new_plan() { @question = :name_for_new }
 
-pub fn ask_for_name() { @question = :new_name }
+pub fn ask_for_name() { @question = :new_name(state.plan.name) }
 
 fn replace_with(next: Plan) {
-  state.discard("Closed “{state.plan.name}”.", plan => plan = copy next)
+  if not state.discard("Closed “{state.plan.name}”.", plan => plan = copy next) { return }
+  @question = none
   screens.show(:site)
+}
+
+// If the plan has lost its old name, another tab may have opened a different one.
+fn rename(old_name: Str, name: Text) {
+  if state.plan.name != old_name {
+    state.say_turned_down()
+    @question = none
+  } else if state.change(plan => plan.name = copy name) {
+    @question = none
+  }
 }
 
 fn save_to_file() {
@@ -52,11 +63,11 @@ pub view PlanDialogs() {
     >
       <ReplaceWarning/>
     </NameDialog>
-    :new_name => <NameDialog
+    :new_name(old_name) => <NameDialog
       title="Rename the plan"
-      first_name={state.plan.name}
+      first_name={old_name}
       button="Rename"
-      on.name={state.change(plan => plan.name = copy value)}
+      on.name={rename(old_name, value)}
     />
     :file_to_open => <OpenDialog/>
   }
@@ -73,13 +84,8 @@ view ReplaceWarning() {
 view NameDialog(title: Str, first_name: Str, button: Str, on.name: Text, children: view()) {
   var name: Text = first_name
 
-  fn finish() {
-    on.name(unicode.trim(@name))
-    @question = none
-  }
-
   <dialog.Dialog aria-label={title} on.close={@question = none}>
-    <form on.submit={finish()}>
+    <form on.submit={on.name(unicode.trim(@name))}>
       <h2>{title}</h2>
       <label>"Site or project name" <input value={edit @name}/></label>
       children()
@@ -100,7 +106,6 @@ view OpenDialog() {
     text = await Files.read_text(file)
     if json.try_decode<Plan>(text else "") is some(plan) {
       replace_with(plan)
-      @question = none
     } else {
       @is_refused = true
     }

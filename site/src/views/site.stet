@@ -17,7 +17,7 @@ live open_area =
   state.plan.areas.first_where(it => it.id == @chosen_id) else state.plan.areas.first()
 
 fn add(area: Area) {
-  state.change(plan => { plan.add_area(area) })
+  if not state.change(plan => { plan.add_area(area) }) { return }
   @chosen_id = state.plan.areas.last()?.id
   Window.focus("area-name")
 }

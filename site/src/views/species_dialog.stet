@@ -29,27 +29,26 @@ pub view SpeciesDialog(subject: Subject, on.close) {
   var problem: Text? = none
   live title = if subject is :new { "New species" } else { "Edit species" }
 
+  // Another tab may have changed the species, or given its id to a new one.
+  live is_stale = subject is :existing(opened) and not state.plan.catalogue.has(opened)
+
   fn save() {
+    if @is_stale { return }
     species = Species { ..@draft, name: unicode.trim(@draft.name) }
     @problem = problem_with(species, state.plan.catalogue)
     if @problem is not none { return }
-    if subject is :existing(opened) {
-      // Another tab may have changed it since, and saving would bring back its old grounds.
-      state.change_species(opened.id, it => if it == opened { it = copy species })
-      if not state.plan.catalogue.has(species) {
-        @problem = "This species has changed since the form was opened. Cancel, and open it again."
-        return
-      }
-    } else {
-      state.change(plan => { plan.add_species(species) })
+    is_saved = match subject {
+      :new => state.change(plan => { plan.add_species(species) })
+      :existing(opened) => state.change_species(opened.id, it => it = copy species)
     }
 
-    on.close()
+    if is_saved { on.close() }
   }
 
   fn remove(species: Species) {
-    state.discard("Removed {species.name} from the plan.", plan => plan.remove_species(species.id))
-    on.close()
+    if @is_stale { return }
+    notice = "Removed {species.name} from the plan."
+    if state.discard(notice, plan => plan.remove_species(species.id)) { on.close() }
   }
 
   <dialog.AlertDialog aria-label={@title} on.close={on.close()}>
@@ -100,7 +99,13 @@ pub view SpeciesDialog(subject: Subject, on.close) {
         <input type="checkbox" role="switch" checked={edit @draft.needs_guard}/>
         "It gets browsed, so it needs a guard"
       </label>
-      if @problem is some(problem) { <p class="alert danger" role="alert">{problem}</p> }
+      if @is_stale {
+        <p class="alert danger" role="alert">
+          "This species has changed since the form was opened. Cancel, and open it again."
+        </p>
+      } else if @problem is some(problem) {
+        <p class="alert danger" role="alert">{problem}</p>
+      }
       <footer>
         if subject is :existing(species) {
           <button type="button" class="ghost danger" on.click={remove(species)}>
