@@ -63,3 +63,11 @@ test "opening the plan that's already open leaves nothing to bring back" {
   tab.click("Open the example")
   expect not tab.is_visible("Bring it back")
 }
+
+test "her own plan outlasts a stray click on the example" {
+  tab = open_small_plan()
+  tab.click("Plan")
+  tab.click("Open the example")
+  tab.reload()
+  expect tab.texts(css("h1")) == ["Small stream"]
+}
