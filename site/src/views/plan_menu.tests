@@ -1,5 +1,6 @@
-import test_tabs { BrowserTab, css, open_tab }
-import ../page_helpers { enter, headline, open_small_plan }
+import test_tabs { BrowserTab, css, open_tab, role }
+import ../page_helpers { enter, headline, open_small_plan, saved_plan }
+import ../rules/fixtures
 
 with test_tabs
 
@@ -70,4 +71,24 @@ test "her own plan outlasts a stray click on the example" {
   tab.click("Open the example")
   tab.reload()
   expect tab.texts(css("h1")) == ["Small stream"]
+}
+
+// The items are read off the page, so that one that's added later is tried too.
+test "no item in the menu changes the plan by itself, and a file of it is one click away" {
+  tab = open_small_plan()
+  tab.click("Plan")
+  items = tab.texts(role(:menuitem))
+  expect items.size >= 4
+  tab.press("escape")
+  for at, item in items {
+    tab.click("Plan")
+    tab.click(item)
+    expect saved_plan(tab) == fixtures.small_plan()
+    if tab.count(css("dialog")) > 0 {
+      tab.click("save it to a file")
+      tab.click("Cancel")
+    }
+
+    expect json.try_decode<Plan>(tab.downloads()[at].text()) == fixtures.small_plan()
+  }
 }
