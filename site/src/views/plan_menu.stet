@@ -11,7 +11,7 @@ import ../rules/starters
 import ../screens
 import ../state
 
-type Question = name_for_new | new_name(old_name: Text) | file_to_open
+type Question = name_for_new | new_name(old_name: Text) | file_to_open | example
 
 var question: Question? = none
 
@@ -45,9 +45,7 @@ pub view PlanMenu() {
     <menus.MenuItem on.click={ask_for_new_plan()}>"New plan…"</menus.MenuItem>
     <menus.MenuItem on.click={save_to_file()}>"Save to a file"</menus.MenuItem>
     <menus.MenuItem on.click={@question = :file_to_open}>"Open a file…"</menus.MenuItem>
-    <menus.MenuItem on.click={replace_with(starters.example_plan())}>
-      "Open the example"
-    </menus.MenuItem>
+    <menus.MenuItem on.click={@question = :example}>"Open the example…"</menus.MenuItem>
   </menus.Menu>
 }
 
@@ -70,6 +68,7 @@ pub view PlanDialogs() {
       on.name={rename(old_name, value)}
     />
     :file_to_open => <OpenDialog/>
+    :example => <ExampleDialog/>
   }
 }
 
@@ -92,6 +91,19 @@ view NameDialog(title: Str, first_name: Str, button: Str, on.name: Text, childre
       <footer>
         <button type="button" on.click={@question = none}>"Cancel"</button>
         <button class="primary" disabled={unicode.trim(@name).is_empty()}>{button}</button>
+      </footer>
+    </form>
+  </dialog.Dialog>
+}
+
+view ExampleDialog() {
+  <dialog.Dialog aria-label="Open the example" on.close={@question = none}>
+    <form on.submit={replace_with(starters.example_plan())}>
+      <h2>"Open the example"</h2>
+      <ReplaceWarning/>
+      <footer>
+        <button type="button" on.click={@question = none}>"Cancel"</button>
+        <button class="primary">"Open"</button>
       </footer>
     </form>
   </dialog.Dialog>

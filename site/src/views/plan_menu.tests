@@ -45,7 +45,8 @@ test "a file that isn't a plan is refused" {
 test "a plan that's replaced can be brought back" {
   tab = open_small_plan()
   tab.click("Plan")
-  tab.click("Open the example")
+  tab.click("Open the example…")
+  tab.click("Open")
   expect tab.texts(css("h1")) == ["Example: Waiiti Stream"]
   tab.click("Bring it back")
   expect tab.texts(css("h1")) == ["Small stream"]
@@ -61,14 +62,15 @@ test "the page says so if what was saved can't be read" {
 test "opening the plan that's already open leaves nothing to bring back" {
   tab = open_tab("/")
   tab.click("Plan")
-  tab.click("Open the example")
+  tab.click("Open the example…")
+  tab.click("Open")
   expect not tab.is_visible("Bring it back")
 }
 
 test "her own plan outlasts a stray click on the example" {
   tab = open_small_plan()
   tab.click("Plan")
-  tab.click("Open the example")
+  tab.click("Open the example…")
   tab.reload()
   expect tab.texts(css("h1")) == ["Small stream"]
 }
