@@ -94,3 +94,41 @@ test "no item in the menu changes the plan by itself, and a file of it is one cl
     expect json.try_decode<Plan>(tab.downloads()[at].text()) == fixtures.small_plan()
   }
 }
+
+// The small plan's file, with one name's id changed by hand.
+fn open_with_id(name: Str, old_id: Int, id: Int) -> BrowserTab {
+  text = json.encode(fixtures.small_plan())
+  named = "\"name\":\"{name}\""
+  expect text.contains("\"id\":{old_id},{named}")
+  tab = open_tab("/")
+  tab.store(:unsent, "plan", text.replace("\"id\":{old_id},{named}", "\"id\":{id},{named}"))
+  tab
+}
+
+fn add_dry_species(tab: BrowserTab, name: Str) {
+  tab.click("Species")
+  tab.click("New species")
+  tab.click(css("dialog label", text: "Dry"))
+  enter(tab, "Name", name)
+}
+
+test "an area can be added, whatever id a file gives another" {
+  tab = open_with_id("Bank", 2, each(Int.max_value(), Int.min_value(), 0))
+  tab.click("Add wet area")
+  expect tab.texts(css(".area b")) == ["Edge", "Bank", "Wet area 1"]
+}
+
+test "a species is listed, and keeps its name to itself, whatever id a file gives it" {
+  tab = open_with_id("Māhoe", 3, each(0, Int.max_value(), Int.min_value()))
+  add_dry_species(tab, "Māhoe")
+  expect tab.is_visible("There's already a species called Māhoe.")
+  enter(tab, "Name", "Rimu")
+  expect tab.texts(css(".names b")) == ["Sedge", "Mānuka", "Māhoe", "Rimu"]
+}
+
+test "a new species isn't ordered for a share that a file gives to a missing one" {
+  tab = open_with_id("Māhoe", 3, -1)
+  before = headline(tab)
+  add_dry_species(tab, "Rimu")
+  expect tab.texts(css(".names b")).last() == "Rimu" and headline(tab) == before
+}
