@@ -59,6 +59,9 @@ fn unused_id(ids: [Int]) -> Int {
 
 // Adds the area under a new id, and returns that.
 pub fn Plan.add_area(edit self, area: Area) -> ignorable Int {
+  claim never panics
+  claim identical(@areas, old @areas + [Area { ..area, id: result }])
+
   id = unused_id(@areas.map(it => it.id))
   @areas.push(Area { ..area, id })
   id
@@ -79,6 +82,12 @@ pub fn Plan.remove_area(edit self, id: Int) {
 
 // Adds the species under a new id, and returns that.
 pub fn Plan.add_species(edit self, species: Species) -> ignorable Int {
+  claim never panics
+  claim @catalogue == old @catalogue + [Species { ..species, id: result }]
+
+  // Nothing is ordered of it until someone puts it in a mix.
+  claim identical(@areas, old @areas) and every area in @areas { not area.mix.has(result) }
+
   id = unused_id(@catalogue.map(it => it.id))
   @catalogue.push(Species { ..species, id })
   id

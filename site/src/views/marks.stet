@@ -19,7 +19,11 @@ const colours: List<Literal> = [
   "#96505a", "#7aa58c", "#55a07a", "#e0b424", "#5fb39a", "#3d6485", "#5a5f2a", "#c0633c", "#2c8560",
 ]
 
-pub fn colour_of(species: Species) -> Literal { colours[(species.id - 1).floor_mod(colours.size)] }
+pub fn colour_of(species: Species) -> Literal {
+  claim never panics
+
+  colours[(species.id - 1).floor_mod(colours.size)]
+}
 
 pub view SpeciesName(species: Species) {
   <span class="species">
