@@ -51,10 +51,21 @@ pub fn Plan.saving_from_leftovers(self) -> Nzd {
   if_left_spare - three_year_cost(Order(@areas, @catalogue, true), @rates)
 }
 
+// The first gap from 1 up. A file can have any ids, so there may be none above the largest.
 fn unused_id(ids: [Int]) -> Int {
-  claim every id in ids { id < result }
+  claim not ids.has(result)
 
-  (ids.max() else 0) + 1
+  sorted = ids.sorted()
+  var candidate = 1
+  for at, id in sorted {
+    invariant 1 <= candidate <= at + 1
+    invariant every earlier in sorted[..at] { earlier < candidate }
+
+    if id > candidate { return candidate }
+    if id == candidate { candidate += 1 }
+  }
+
+  candidate
 }
 
 // Adds the area under a new id, and returns that.
@@ -88,7 +99,7 @@ pub fn Plan.add_species(edit self, species: Species) -> ignorable Int {
   // Nothing is ordered of it until someone puts it in a mix.
   claim identical(@areas, old @areas) and every area in @areas { not area.mix.has(result) }
 
-  id = unused_id(@catalogue.map(it => it.id))
+  id = unused_id(@catalogue.map(it => it.id) + @areas.flat_map(it => it.mix.keys()))
   @catalogue.push(Species { ..species, id })
   id
 }
@@ -101,7 +112,7 @@ pub fn Plan.change_species(edit self, id: Int, make_change: pure fn(edit Species
   @catalogue[at] = Species { ..species, id }
 }
 
-// The species leaves every mix too, since its id may be given to another.
+// The species leaves every mix too.
 pub fn Plan.remove_species(edit self, id: Int) {
   at = @catalogue.find_where(it => it.id == id) else return
   _ = @catalogue.remove(at)

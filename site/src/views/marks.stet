@@ -22,7 +22,7 @@ const colours: List<Literal> = [
 pub fn colour_of(species: Species) -> Literal {
   claim never panics
 
-  colours[(species.id - 1).floor_mod(colours.size)]
+  colours[(species.id.floor_mod(colours.size) - 1).floor_mod(colours.size)]
 }
 
 pub view SpeciesName(species: Species) {

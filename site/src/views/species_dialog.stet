@@ -13,10 +13,10 @@ table shelter_label(year: Year) -> Str {
 }
 
 // Two species of one name couldn't be told apart on a drop-off list.
-fn problem_with(draft: Species, catalogue: [Species]) -> Text? {
+fn problem_with(draft: Species, others: [Species]) -> Text? {
   if draft.name.is_empty() { return "Give the species a name." }
   key = unicode.name_key(draft.name)
-  if catalogue.any(it => it.id != draft.id and unicode.name_key(it.name) == key) {
+  if others.any(it => unicode.name_key(it.name) == key) {
     return "There's already a species called {draft.name}."
   }
 
@@ -35,7 +35,8 @@ pub view SpeciesDialog(subject: Subject, on.close) {
   fn save() {
     if @is_stale { return }
     species = Species { ..@draft, name: unicode.trim(@draft.name) }
-    @problem = problem_with(species, state.plan.catalogue)
+    others = state.plan.catalogue.filter(it => subject != :existing(it))
+    @problem = problem_with(species, others)
     if @problem is not none { return }
     is_saved = match subject {
       :new => state.change(plan => { plan.add_species(species) })
