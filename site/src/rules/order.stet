@@ -87,7 +87,11 @@ pub fn Order.planting_of(self, area_id: Int) -> Planting? {
   @plantings.first_where(it => it.area.id == area_id)
 }
 
-pub fn Order.spots(self) -> Int { @plantings.sum(it => it.area.spots()) }
+pub fn Order.spots(self) -> Int {
+  claim result == @plantings.sum(planting => planting.allocations.sum(it => it.spots))
+
+  @plantings.sum(it => it.area.spots())
+}
 
 pub fn Order.square_metres(self) -> Int { @plantings.sum(it => it.area.square_metres) }
 

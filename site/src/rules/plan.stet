@@ -87,6 +87,8 @@ pub fn Plan.change_area(edit self, id: Int, make_change: pure fn(edit Area)) {
 }
 
 pub fn Plan.remove_area(edit self, id: Int) {
+  claim identical(@areas, (old @areas).filter(it => it.id != id))
+
   at = @areas.find_where(it => it.id == id) else return
   _ = @areas.remove(at)
 }
@@ -114,6 +116,8 @@ pub fn Plan.change_species(edit self, id: Int, make_change: pure fn(edit Species
 
 // The species leaves every mix too.
 pub fn Plan.remove_species(edit self, id: Int) {
+  claim @catalogue == (old @catalogue).filter(it => it.id != id)
+
   at = @catalogue.find_where(it => it.id == id) else return
   _ = @catalogue.remove(at)
   for area_id in @areas.map(it => it.id) { @change_area(area_id, area => area.take_out(id)) }

@@ -15,6 +15,7 @@ pub fn purchases_in(order: Order, year: Year) -> List<Purchase> {
   claim result == order.purchases.filter(it => not is_blank(it.batch(year)))
 
   // So the rows come to the year's totals.
+  claim result.sum(it => it.batch(year).trays) == order.trays(year)
   claim result.sum(it => it.batch(year).ordered) == order.ordered(year)
   claim result.sum(it => it.batch(year).in_hand) == order.in_hand(year)
   claim result.sum(it => it.batch(year).assigned) == order.assigned(year)
