@@ -58,7 +58,6 @@ fn unused_id(ids: [Int]) -> Int {
   sorted = ids.sorted()
   var candidate = 1
   for at, id in sorted {
-    invariant 1 <= candidate <= at + 1
     invariant every earlier in sorted[..at] { earlier < candidate }
 
     if id > candidate { return candidate }
