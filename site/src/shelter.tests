@@ -1,0 +1,50 @@
+// An area that's short of shelter is named wherever a crew or a funder will look.
+import test_tabs { BrowserTab, css }
+import ./page_helpers { headline, open_plan }
+import ./rules/area { Area, Parts }
+import ./rules/starters
+import ./screens { Screen }
+
+with test_tabs
+
+// Gully has 88 spots, with 15% losses, guards and mulch.
+fn open_gully(parts: [(Str, Parts)]) -> BrowserTab {
+  var plan = starters.empty_plan("New"), mix = Map<Int, Parts>()
+  for (name, share) in parts {
+    species = plan.catalogue.first_where(it => it.name == name) else panic("it's a starter")
+    mix[species.id] = share
+  }
+
+  plan.add_area(Area { ..starters.new_area(:dry, plan), name: "Gully", mix })
+  open_plan(plan)
+}
+
+fn top_warnings(tab: BrowserTab) -> List<Text> { tab.texts(css(".top .alert")) }
+
+const no_shelter = "Gully may have too little shelter: year 1 has 0 tall plants to shelter 88."
+
+test "an area of only māhoe is warned of on every screen, and on paper" {
+  tab = open_gully([("Māhoe", 10)])
+  for screen in Screen.all {
+    tab.click(screen.label)
+    expect top_warnings(tab) == [no_shelter]
+    tab.set_printing(true)
+    expect top_warnings(tab) == [no_shelter]
+    tab.set_printing(false)
+  }
+
+  expect headline(tab)[0] == "$1,199.42"
+}
+
+test "its own list carries the warning in all three years, and promises no shelter" {
+  tab = open_gully([("Māhoe", 10)])
+  tab.click("Drop-off lists")
+  expect tab.texts(css(".waiting"))
+    == ["Leave 88 spots open for Māhoe, which goes in during year 2."]
+  for year in 1..=3 {
+    tab.click("Year {year}")
+    tab.set_printing(true)
+    expect tab.texts(css("#docket-1 .alert")) == [no_shelter]
+    tab.set_printing(false)
+  }
+}
