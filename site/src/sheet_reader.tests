@@ -30,6 +30,8 @@ pub data Docket {
   minutes: Int,
   rows: List<DocketRow>,
   left_open: List<OpenSpots>,
+  // Its warnings, and then the lines that `left_open` was read from.
+  notices: List<Text>,
 }
 
 pub data YearSheets {
@@ -47,7 +49,7 @@ pub data Sheets {
   years: List<YearSheets>,
   // The rows of the CSV that aren't part of a year.
   csv_notes: List<Text>,
-  // The alerts on each sheet.
+  // The alerts on each sheet, apart from those on an area's own list.
   alerts: List<List<Text>>,
   costs: BudgetTable,
   quantities: BudgetTable,
@@ -77,7 +79,7 @@ pub fn BudgetTable.years(self, label: Str) -> List<Int> {
 
 pub fn read_sheets(tab: BrowserTab) -> Sheets {
   tab.click("Nursery order")
-  var alerts: List<List<Text>> = [tab.texts(css(".alert"))]
+  var alerts: List<List<Text>> = [read_alerts(tab)]
   tab.click("Download CSV")
   download = tab.downloads().last() else panic("the CSV was downloaded")
   lines = csv.rows(download.text(), ',')
@@ -91,7 +93,7 @@ pub fn read_sheets(tab: BrowserTab) -> Sheets {
   }
 
   tab.click("Drop-off lists")
-  alerts.push(tab.texts(css(".alert")))
+  alerts.push(read_alerts(tab))
   for at, edit year in years {
     tab.click("Year {at + 1}")
     for place in 1..tab.count(css(".docket")) {
@@ -105,7 +107,7 @@ pub fn read_sheets(tab: BrowserTab) -> Sheets {
 
   csv_notes = lines[1..].map(it => copy it[0]).filter(it => it is not "1" | "2" | "3")
   tab.click("Budget")
-  alerts.push(tab.texts(css(".alert")))
+  alerts.push(read_alerts(tab))
   Sheets {
     years,
     csv_notes,
@@ -116,6 +118,8 @@ pub fn read_sheets(tab: BrowserTab) -> Sheets {
     headline: read_headline(tab),
   }
 }
+
+fn read_alerts(tab: BrowserTab) -> List<Text> { tab.texts(css(".alert:not(.docket > *)")) }
 
 fn read_headline(tab: BrowserTab) -> Headline {
   shown = tab.texts(css(".about .muted, .figures dd")).flat_map(it => figures(it))
@@ -215,6 +219,7 @@ fn read_docket(tab: BrowserTab, id: Str) -> Docket {
     minutes: figure_before(cell(load, "Work"), "h") * 60 + figure_before(cell(load, "Work"), "min"),
     rows: table_in(tab, id).map(docket_row),
     left_open: tab.texts(css("#{id} .waiting")).map(it => open_spots(it)),
+    notices: tab.texts(css("#{id} :is(.alert, .waiting)")),
   }
 }
 

@@ -38,10 +38,47 @@ fn expect_each_area_is_listed_or_named_as_left_out(sheets: Sheets, plan: Plan) {
   left_out = plan.areas.filter(it => not is_plantable(it, plan))
   expect sheets.csv_notes
     == left_out.map(it => "This order leaves out {it.name}, which has no suited species.")
-  for alerts in sheets.alerts {
-    expect alerts == left_out.map(
+}
+
+// Goes by year 1's list, on which any plant but a sedge or a grass will grow tall.
+fn shelter_warning(first_year: Docket, plan: Plan) -> Text? {
+  tall = first_year.rows
+    .filter(it => species_called(plan, it.species).form != :sedge)
+    .sum(it => it.plants)
+  waiting = first_year.left_open.sum(it => it.spots)
+  if tall >= waiting { return none }
+  plants = "{tall.with_commas()} tall {if tall == 1 { "plant" } else { "plants" }}"
+  "{first_year.area} may have too little shelter: year 1 has {plants} to shelter {waiting.with_commas()}."
+}
+
+fn expect_each_sheet_warns_of_just_the_areas_at_fault(sheets: Sheets, plan: Plan) {
+  left_out = plan.areas
+    .filter(it => not is_plantable(it, plan))
+    .map(
       it => "These figures leave out {it.name}, because its mix has no species for {it.ground.name} ground."
     )
+  short = sheets.years[0].dockets.filter_map(it => shelter_warning(it, plan))
+  for alerts in sheets.alerts { expect alerts == left_out + short }
+}
+
+fn expect_lists_promise_only_the_shelter_that_is_planted(sheets: Sheets, plan: Plan) {
+  for year in sheets.years {
+    for place, docket in year.dockets {
+      var notices = List<Text>(), timing = "once there's shelter, in"
+      if shelter_warning(sheets.years[0].dockets[place], plan) is some(warning) {
+        notices.push(warning)
+        timing = "during"
+      }
+
+      for open in docket.left_open {
+        spots = "{open.spots.with_commas()} {if open.spots == 1 { "spot" } else { "spots" }}"
+        notices.push(
+          "Leave {spots} open for {open.species}, which goes in {timing} year {open.until_year}."
+        )
+      }
+
+      expect docket.notices == notices
+    }
   }
 }
 
@@ -228,6 +265,8 @@ fn expect_totals_add_up_the_years(sheets: Sheets, plan: Plan) {
 fn expect_sound_sheets(tab: BrowserTab, plan: Plan) {
   sheets = read_sheets(tab)
   expect_each_area_is_listed_or_named_as_left_out(sheets, plan)
+  expect_each_sheet_warns_of_just_the_areas_at_fault(sheets, plan)
+  expect_lists_promise_only_the_shelter_that_is_planted(sheets, plan)
   expect_counts_add_up_to_spots(sheets, plan)
   expect_species_suit_their_ground_and_year(sheets, plan)
   expect_every_plant_is_assigned_or_spare(sheets, plan)

@@ -4,7 +4,7 @@ import random { Rng }
 import ./area { Area, Metres, Parts }
 import ./plan { Plan }
 import ./rates { Rates }
-import ./species { Ground, Nzd, Species, Year }
+import ./species { Form, Ground, Nzd, Species, Year }
 
 // The seeds from 0 up to this are tried on every run.
 pub const fixed_seeds = 40
@@ -87,6 +87,12 @@ pub fn random_plan(seed: Int) -> Plan {
   // Removing one leaves ids that aren't positions.
   if rng.chance(0.3) { plan.remove_species(1) }
   if rng.chance(0.3) { plan.remove_area(1) }
+
+  for id in plan.catalogue.map(it => it.id) {
+    form = Form.all[rng.below(Form.all.size)]
+    plan.change_species(id, it => it.form = form)
+  }
+
   plan
 }
 
@@ -98,6 +104,9 @@ test "the fixed seeds reach each of the odd cases" {
   expect orders.any(it => it.unplanted.size > 1)
   expect orders.any(it => it.assigned(:second) > 0 and it.trays(:second) == 0)
   expect plantings.any(it => it.area.spots() == 0)
+  expect orders.any(order => order.plantings.count(it => it.is_short_of_shelter()) > 1)
+  expect plantings.any(it => it.waiting_spots() > 0 and not it.is_short_of_shelter())
+  expect allocations.any(it => it.year == :first and it.spots > 0 and it.species.form == :sedge)
   expect allocations.any(it => it.year == :third and it.spots == 0)
   expect allocations.any(it => it.year == :third and it.spots >= 1000)
   expect second_batches.any(it => it.in_hand > 0 and it.assigned == 0)
