@@ -15,7 +15,7 @@
   html, body, .top { background: light-dark(#f6f4ec, #110f0d); }
 
   /* A control that gets the focus isn't left under the figures that stay at the top. */
-  .panel :is(input, select, button) { scroll-margin-top: 12rem; }
+  .panel :is(input, select, button) { scroll-margin-top: 14rem; }
 }
 
 h1, h2, h3 { margin: 0; font-family: var(--font-heading); letter-spacing: 0; }

@@ -21,11 +21,15 @@
 }
 
 .top { padding: 1rem var(--gutter) 0; }
+.top > :global(.alert) { margin: 0.5rem 0; }
 .panel { margin: 0; padding: 1rem var(--gutter) 4rem; }
 
 /* Where there's room, the cost stays in view while the plan is changed. */
 @media screen and (min-width: 50rem) and (min-height: 42rem) {
   .top { position: sticky; top: 0; z-index: 5; }
+
+  /* Several warnings would cover the controls that mend them. */
+  .top:has(:global(.alert ~ .alert)) { position: static; }
 }
 
 @media (max-width: 34rem) {

@@ -12,7 +12,7 @@ import ./views/nursery_sheet { NurserySheet }
 import ./views/plan_menu { PlanDialogs, PlanMenu }
 import ./views/rates_form { RatesForm }
 import ./views/site { Site }
-import ./views/summary { Summary }
+import ./views/summary { Summary, Warnings }
 
 type Command = undo | redo
 
@@ -47,6 +47,8 @@ view Page() {
         >
           view label(item) { {item.label} }
         </tabs.Tabs>
+        // A warning can come or go as a field is left, which mustn't move a tab in mid-click.
+        <Warnings/>
       </div>
       <tabs.Panel id="screens" class="panel">
         match screens.current {

@@ -1,5 +1,5 @@
 // An area that's short of shelter is named wherever a crew or a funder will look.
-import test_tabs { BrowserTab, css }
+import test_tabs { BrowserTab, css, wait }
 import ./page_helpers { headline, open_plan }
 import ./rules/area { Area, Parts }
 import ./rules/starters
@@ -47,4 +47,25 @@ test "its own list carries the warning in all three years, and promises no shelt
     expect tab.texts(css("#docket-1 .alert")) == [no_shelter]
     tab.set_printing(false)
   }
+}
+
+test "however many areas are warned of, their mixes can still be reached" {
+  set_time_limit(2m)
+  tab = open_gully([("Māhoe", 10)])
+  tab.resize(1280, 720)
+  for _ in 0..9 { tab.click("Duplicate") }
+  expect top_warnings(tab).size == 10
+  tab.click("Use the suggested mix")
+  expect top_warnings(tab).size == 9
+}
+
+test "a click on a tab isn't lost when leaving a field brings up the warning" {
+  tab = open_gully([("Mānuka", 10), ("Māhoe", 10)])
+  tab.resize(1280, 1400)
+  tab.type("Parts of Māhoe", "20")
+  tab.point_at("Budget", 10, 10)
+  tab.pointer_down()
+  wait(100ms)
+  tab.pointer_up()
+  expect top_warnings(tab).size == 1 and tab.is_visible("Three-year budget")
 }

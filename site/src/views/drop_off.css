@@ -10,6 +10,7 @@
 
 .docket > header { display: flex; align-items: center; gap: 0.75rem; }
 .docket h3 { overflow-wrap: anywhere; }
+.docket > :global(.alert) { margin: 1rem 0 0; }
 .docket hgroup p { margin: 0; color: var(--muted-foreground); }
 
 .load {

@@ -6,6 +6,7 @@ import ../rules/species { Species, Year }
 import ../rules/supplies
 import ../state
 import ./marks { GroundIcon, SpeciesName }
+import ./shelter { ShelterWarning }
 import ./tables { number_column, positions, text_column, whole_table }
 import ./words { count }
 
@@ -36,6 +37,7 @@ pub view DropOff() {
 
 view Docket(planting: Planting) {
   (area, rates) = (planting.area, state.plan.rates)
+  timing = if planting.is_short_of_shelter() { "during" } else { "once there's shelter, in" }
 
   <article id="docket-{area.id}" class="docket">
     <header>
@@ -47,6 +49,7 @@ view Docket(planting: Planting) {
         </p>
       </hgroup>
     </header>
+    <ShelterWarning planting={planting}/>
     <dl class="load">
       <div><dt>"Plants"</dt><dd>{planting.plants(@year).with_commas()}</dd></div>
       <div><dt>"Guards"</dt><dd>{supplies.guards(planting, @year).with_commas()}</dd></div>
@@ -62,7 +65,7 @@ view Docket(planting: Planting) {
     for waiting in planting.waiting(@year) key waiting.species.id {
       <p class="waiting">
         <Icon name={icons.hourglass}/>
-        "Leave {count(waiting.spots, "spot", "spots")} open for {waiting.species.name}, which goes in once there's shelter, in year {waiting.year.number}."
+        "Leave {count(waiting.spots, "spot", "spots")} open for {waiting.species.name}, which goes in {timing} year {waiting.year.number}."
       </p>
     }
   </article>

@@ -9,6 +9,7 @@ import ../rules/starters
 import ../state
 import ./field { NumberInput }
 import ./marks { SpeciesName }
+import ./shelter
 import ./words { count }
 
 // The parts that a species has when it's first added.
@@ -142,8 +143,7 @@ view Advice(area: Area, planting: Planting?) {
     <p class="alert warning advice">"This area is too small for even one plant at this spacing."</p>
   } else if planting is some(planted) and planted.is_short_of_shelter() {
     <p class="alert warning advice">
-      "There may be too little shelter: year 1 has {count(planted.nurse_plants(), "tall plant", "tall plants")} "
-      "to shelter {planted.waiting_spots().with_commas()}. Add more hardy shrubs, trees or flax."
+      "There may be too little shelter: {shelter.shortfall(planted)}. Add more hardy shrubs, trees or flax."
     </p>
   }
 }

@@ -21,4 +21,3 @@ dt + dd {
 }
 
 .cost dt + dd { color: var(--primary-text); }
-.alert { margin-bottom: 0.5rem; }

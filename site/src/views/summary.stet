@@ -1,9 +1,11 @@
-// The plan's name and its headline figures, which top every screen and every printout.
+// The plan's name, its headline figures and its warnings, which top every screen and every
+// printout.
 import icons { Icon }
 import ../rules/budget
 import ../rules/species { Year }
 import ../state
 import ./plan_menu
+import ./shelter { ShelterWarning }
 import ./words { count, dollars }
 
 live cost = budget.three_year_cost(state.order, state.plan.rates)
@@ -55,15 +57,21 @@ pub view Summary() {
       </div>
     </dl>
   </header>
+}
+
+pub view Warnings() {
   if state.is_unreadable {
     shown = if state.is_example { "the example" } else { "an older one" }
     <p class="alert warning" role="alert">
       "The plan saved in this browser couldn't be read, so this is {shown}."
     </p>
   }
-  for area in order.unplanted {
+  for area in state.order.unplanted {
     <p class="alert danger" role="alert">
       "These figures leave out {area.name}, because its mix has no species for {area.ground.name} ground."
     </p>
+  }
+  for planting in state.order.plantings key planting.area.id {
+    <ShelterWarning planting={planting} role="alert"/>
   }
 }
