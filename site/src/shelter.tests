@@ -1,6 +1,6 @@
 // An area that's short of shelter is named wherever a crew or a funder will look.
 import test_tabs { BrowserTab, css, wait }
-import ./page_helpers { headline, open_plan }
+import ./page_helpers { enter, headline, open_plan }
 import ./rules/area { Area, Parts }
 import ./rules/starters
 import ./screens { Screen }
@@ -47,6 +47,21 @@ test "its own list carries the warning in all three years, and promises no shelt
     expect tab.texts(css("#docket-1 .alert")) == [no_shelter]
     tab.set_printing(false)
   }
+}
+
+test "year 3's spots need shelter too, a grass gives none, and one plant each is enough" {
+  tab = open_gully([("Toetoe", 10), ("Mānuka", 10), ("Māhoe", 10), ("Tītoki", 10)])
+  expect top_warnings(tab)
+    == ["Gully may have too little shelter: year 1 has 22 tall plants to shelter 44."]
+  expect headline(tab)[0] == "$1,669.87"
+  tab.click("Take Toetoe out of the mix")
+  enter(tab, "Parts of Mānuka", "20")
+  tab.click("Drop-off lists")
+  expect tab.count(css(".alert")) == 0 and headline(tab)[0] == "$1,468.94"
+  expect tab.texts(css(".waiting")) == [
+    "Leave 22 spots open for Māhoe, which goes in once there's shelter, in year 2.",
+    "Leave 22 spots open for Tītoki, which goes in once there's shelter, in year 3.",
+  ]
 }
 
 test "however many areas are warned of, their mixes can still be reached" {

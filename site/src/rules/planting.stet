@@ -193,12 +193,27 @@ pub fn Planting.waiting(self, year: Year) -> List<Allocation> {
 
 // The spots that are left open in the first year, for species that need shelter.
 pub fn Planting.waiting_spots(self) -> Int {
+  // That's every spot that year 1 doesn't plant, whichever year it waits for.
+  claim result == @area.spots() - @planted_by(:first)
+  claim result == @waiting(:first).sum(it => it.spots)
+
   @allocations.sum(it => it.spots - it.new_plants(:first))
 }
 
 // The first year's plants that will grow tall enough to shelter later ones.
 pub fn Planting.nurse_plants(self) -> Int {
+  // That's everything on year 1's drop-off list but its sedges and grasses.
+  claim result == @allocations.sum(it => if it.species.form == :sedge { 0 } else { it.scheduled(:first) })
+
   @allocations.sum(it => if it.species.form.gives_shelter { it.new_plants(:first) } else { 0 })
 }
 
-pub fn Planting.is_short_of_shelter(self) -> Bool { @nurse_plants() < @waiting_spots() }
+pub fn Planting.is_short_of_shelter(self) -> Bool {
+  claim result == (@nurse_plants() < @area.spots() - @planted_by(:first))
+
+  // An area that year 1 leaves bare is always warned of, and one that has cover never is.
+  claim if @listed(:first) == 0 and @area.spots() > 0 { result }
+  claim if @area.is_sheltered { not result }
+
+  @nurse_plants() < @waiting_spots()
+}
