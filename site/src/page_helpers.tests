@@ -13,6 +13,13 @@ pub fn open_plan(plan: Plan) -> BrowserTab {
 
 pub fn open_small_plan() -> BrowserTab { open_plan(fixtures.small_plan()) }
 
+pub fn open_file(tab: BrowserTab, contents: [u8]) {
+  tab.add_file("plan.json", "application/json", contents)
+  tab.click("Plan")
+  tab.click("Open a file…")
+  tab.drop_files(css(".drop-zone"), ["plan.json"])
+}
+
 // The cost, the plants and the hours at the top of the page.
 pub fn headline(tab: BrowserTab) -> List<Text> { tab.texts(css(".figures dt + dd")) }
 

@@ -1,4 +1,5 @@
 // A small site whose figures can be worked out by hand.
+import json
 import ./area { Area, Parts }
 import ./plan { Plan }
 import ./species { Species }
@@ -82,4 +83,18 @@ pub fn gap_year_plan() -> Plan {
   plan.add_area(Area { ..open, name: "Scrub", square_metres: 4, is_sheltered: true })
   plan.add_area(open)
   plan
+}
+
+// The text of a plan whose areas have these names, as an earlier version of the page could save it.
+// The areas differ in size, so that it shows if they change places.
+pub fn saved_with_area_names(names: [Str]) -> Text {
+  var plan = Plan("Named")
+  for species in three_species { plan.add_species(species) }
+  for at in 0..names.size {
+    plan.add_area(Area { ..bank(), name: "<{at}>", square_metres: 100 + at })
+  }
+
+  var text = json.encode(plan)
+  for at, name in names { text = text.replace(json.quote("<{at}>"), json.quote(name)) }
+  text
 }

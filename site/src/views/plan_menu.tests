@@ -1,15 +1,8 @@
 import test_tabs { BrowserTab, css, open_tab, role }
-import ../page_helpers { enter, headline, open_small_plan, saved_plan }
+import ../page_helpers { enter, headline, open_file, open_small_plan, saved_plan }
 import ../rules/fixtures
 
 with test_tabs
-
-fn open_file(tab: BrowserTab, contents: [u8]) {
-  tab.add_file("plan.json", "application/json", contents)
-  tab.click("Plan")
-  tab.click("Open a file…")
-  tab.drop_files(css(".drop-zone"), ["plan.json"])
-}
 
 test "a visitor can leave the example and get a figure of her own" {
   tab = open_tab("/")

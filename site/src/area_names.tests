@@ -1,0 +1,60 @@
+// A driver tells the drop-off lists apart by their areas' names.
+import test_tabs { BrowserTab, css, open_tab }
+import ./page_helpers { enter, headline, open_file }
+import ./rules/fixtures
+
+with test_tabs
+
+fn names(tab: BrowserTab) -> List<Text> { tab.texts(css(".area b")) }
+
+test "a second duplicate is numbered" {
+  tab = open_tab("/")
+  for label in ["Duplicate", "Edit Stream edge", "Duplicate"] { tab.click(label) }
+  expect names(tab)[3..] == ["Stream edge (copy)", "Stream edge (copy) 2"]
+}
+
+test "an area can't be given another's name, though it can respell its own" {
+  tab = open_tab("/")
+  enter(tab, "Area name", "upper bank")
+  expect tab.is_visible("There's already an area called upper bank.")
+  expect tab.value("Area name") == "Stream edge" and tab.is_disabled("Undo")
+  enter(tab, "Area name", "STREAM EDGE")
+  expect names(tab) == ["STREAM EDGE", "Upper bank", "Windy terrace"]
+}
+
+test "a new area skips a name that's taken" {
+  tab = open_tab("/")
+  enter(tab, "Area name", "wet area 1")
+  tab.click("Add wet area")
+  expect names(tab) == ["wet area 1", "Upper bank", "Windy terrace", "Wet area 2"]
+}
+
+type Source = file | browser | earlier_version
+
+fn open_from(source: Source, text: Str, browser: Str = "tab") -> BrowserTab {
+  tab = open_tab("/", browser: browser)
+  match source {
+    :file => open_file(tab, text)
+    :browser => tab.store(:unsent, "plan", text)
+    :earlier_version => tab.store(:local, "plan", text)
+  }
+
+  tab.reload()
+  tab
+}
+
+test "a plan with repeated names opens with the later ones numbered, and the same figures" {
+  set_time_limit(2m)
+  distinct =
+    open_from(:browser, fixtures.saved_with_area_names(["A", "B", "C", "D"]), browser: "other")
+  text = fixtures.saved_with_area_names(["Bank", "bank", "Bank 2", "Bank"])
+  tab = open_from(each(Source.all), text)
+  expect names(tab) == ["Bank", "bank 3", "Bank 2", "Bank 4"]
+  expect headline(tab) == headline(distinct)
+  expect tab.texts(css(".area small")) == distinct.texts(css(".area small"))
+
+  // The numbering isn't taken for another tab's change, and it stays when the first area goes.
+  tab.click("Remove area")
+  tab.reload()
+  expect names(tab) == ["bank 3", "Bank 2", "Bank 4"]
+}
