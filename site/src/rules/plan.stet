@@ -1,5 +1,6 @@
 // Everything that the coordinator enters. The order and its cost are worked out from this.
 import json { Json }
+import unicode { name_key }
 import ./area { Area, Parts }
 import ./budget { three_year_cost }
 import ./order { Order }
@@ -19,6 +20,10 @@ pub type Plan {
   // allow(slow-guard): a site has tens of areas at most.
   claim every i in 0..@areas.size {
     every j in 0..i { @areas[i].id != @areas[j].id }
+  }
+  // A driver tells the drop-off lists apart by their areas' names.
+  claim every i in 0..@areas.size {
+    every j in 0..i { name_key(@areas[i].name) != name_key(@areas[j].name) }
   }
   // allow(slow-guard): a nursery lists a few hundred species at most.
   claim every i in 0..@catalogue.size {
