@@ -58,3 +58,15 @@ test "a plan with repeated names opens with the later ones numbered, and the sam
   tab.reload()
   expect names(tab) == ["bank 3", "Bank 2", "Bank 4"]
 }
+
+test "two tabs can't give one name to different areas" {
+  first = open_tab("/")
+  second = open_tab("/")
+  second.click("Edit Upper bank")
+  first.type("Area name", "Gully")
+  second.type("Area name", "gully")
+  first.press_in("Area name", "enter")
+  second.press_in("Area name", "enter")
+  expect second.is_visible("There's already an area called gully.")
+  expect names(first) == ["Gully", "Upper bank", "Windy terrace"] and names(second) == names(first)
+}

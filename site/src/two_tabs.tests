@@ -47,6 +47,7 @@ const controls: List<(Text, Action)> = [
   ("Site", :click("Duplicate")),
   ("Site", :click("Guards")),
   ("Site", :click("Take Sedge out of the mix")),
+  ("Site", :enter("Area name", "Ridge")),
   ("Site", :enter("Size", "50")),
   ("Site", :enter("Parts of Sedge", "9")),
   ("Site", :enter("Share of Sedge", "9")),

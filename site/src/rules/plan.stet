@@ -2,13 +2,13 @@
 import json { Json }
 import unicode { name_key }
 import ./area { Area, Parts }
+import ./area_names
 import ./budget { three_year_cost }
 import ./order { Order }
 import ./planting { can_be_filled, follows_mix }
 import ./rates { Rates }
 import ./species { Nzd, Species }
 
-// Plants are pooled by their species' id, so a file in which two share an id is refused.
 pub type Plan {
   pub name: Text,
   pub rates: Rates = Rates {},
@@ -17,7 +17,6 @@ pub type Plan {
   pub readonly areas: List<Area>,
   pub readonly catalogue: List<Species>,
 }
-  // allow(slow-guard): a site has tens of areas at most.
   claim every i in 0..@areas.size {
     every j in 0..i { @areas[i].id != @areas[j].id }
   }
@@ -25,12 +24,55 @@ pub type Plan {
   claim every i in 0..@areas.size {
     every j in 0..i { name_key(@areas[i].name) != name_key(@areas[j].name) }
   }
+  claim every i in 0..@catalogue.size {
+    every j in 0..i { @catalogue[i].id != @catalogue[j].id }
+  }
+
+// A plan as it's read from a file or the browser, where areas' names may repeat. Plants are pooled
+// by their species' id, so one in which two share an id is refused.
+pub type SavedPlan {
+  name: Text,
+  rates: Rates = Rates {},
+  holds_leftovers: Bool = false,
+  areas: List<Area>,
+  catalogue: List<Species>,
+}
+  // allow(slow-guard): a site has tens of areas at most.
+  claim every i in 0..@areas.size {
+    every j in 0..i { @areas[i].id != @areas[j].id }
+  }
   // allow(slow-guard): a nursery lists a few hundred species at most.
   claim every i in 0..@catalogue.size {
     every j in 0..i { @catalogue[i].id != @catalogue[j].id }
   }
 
+pub SavedPlan is Json
 pub Plan is Json
+
+pub Plan is StandIn {
+  fn stand_in(self) -> SavedPlan {
+    SavedPlan {
+      name: @name,
+      rates: @rates,
+      holds_leftovers: @holds_leftovers,
+      areas: @areas,
+      catalogue: @catalogue,
+    }
+  }
+
+  fn from_stand_in(take saved: SavedPlan) -> Plan? {
+    // Repeated names never stop a plan from opening, and nothing but those names is changed.
+    claim result is some(plan)
+      and identical(plan.stand_in(), SavedPlan { ..saved, areas: plan.areas })
+      and plan.areas.size == saved.areas.size
+      and every i, it in saved.areas {
+        identical(plan.areas[i], Area { ..it, name: plan.areas[i].name })
+      }
+
+    SavedPlan { name, rates, holds_leftovers, areas, catalogue } = take saved
+    Plan { name, rates, holds_leftovers, areas: area_names.number_repeats(areas), catalogue }
+  }
+}
 
 pub fn Plan.new(name: Str) -> Plan { Plan { name, areas: [], catalogue: [] } }
 
@@ -72,22 +114,50 @@ fn unused_id(ids: [Int]) -> Int {
   candidate
 }
 
-// Adds the area under a new id, and returns that.
+// Adds the area under a new id, and returns that. If its name is taken, it's numbered from 2.
 pub fn Plan.add_area(edit self, area: Area) -> ignorable Int {
-  claim never panics
-  claim identical(@areas, old @areas + [Area { ..area, id: result }])
+  // The number in a name is counted up one at a time, so it can't overflow in practice.
+  claim never panics except [area_names.numbered]
+  spec end = (old @areas).size
+  claim identical(@areas, old @areas + [Area { ..area, id: result, name: @areas[end].name }])
+  claim @areas[end].name == area.name
+    or (old @areas).any(it => name_key(it.name) == name_key(area.name))
 
   id = unused_id(@areas.map(it => it.id))
-  @areas.push(Area { ..area, id })
+  taken = area_names.keys_of(@areas)
+  name = if taken.has(name_key(area.name)) {
+    area_names.numbered(area.name, 2, taken)
+  } else {
+    copy area.name
+  }
+
+  @areas.push(Area { ..area, id, name })
   id
 }
 
-// Changes anything but the area's id. It does nothing if the area has been removed.
+pub fn Plan.has_other_area_called(self, id: Int, name: Str) -> Bool {
+  @areas.any(it => it.id != id and name_key(it.name) == name_key(name))
+}
+
+// It does nothing if another area has that name, or if this one has been removed.
+pub fn Plan.rename_area(edit self, id: Int, name: Str) {
+  spec is_free = every it in old @areas { it.id == id or name_key(it.name) != name_key(name) }
+  claim @areas.size == (old @areas).size
+  claim every i, it in old @areas {
+    identical(@areas[i], if it.id == id and is_free { Area { ..it, name } } else { it })
+  }
+
+  if @has_other_area_called(id, name) { return }
+  at = @areas.find_where(it => it.id == id) else return
+  @areas[at].name = name
+}
+
+// Changes anything but the area's id and name. It does nothing if the area has been removed.
 pub fn Plan.change_area(edit self, id: Int, make_change: pure fn(edit Area)) {
   at = @areas.find_where(it => it.id == id) else return
   var area = copy @areas[at]
   make_change(edit area)
-  @areas[at] = Area { ..area, id }
+  @areas[at] = Area { ..area, id, name: @areas[at].name }
 }
 
 pub fn Plan.remove_area(edit self, id: Int) {

@@ -7,6 +7,15 @@ test "a plan reads back as it was saved" {
   expect json.try_decode<Plan>(json.encode(example_plan())) == example_plan()
 }
 
+// The page saved this before it numbered repeated names.
+const earlier_text = `{"name":"Gap year","rates":{"guard_price":1.60,"mulch_litres":10,"mulch_price_per_cubic_metre":55.00,"delivery_price":120.00,"contingency_percent":5,"adds_gst":true,"planting_minutes":6,"guard_minutes":2,"mulch_minutes":2,"weeding_minutes":3,"crew_size":15,"day_hours":4,"hour_value":28.00},"holds_leftovers":true,"areas":[{"id":1,"name":"Scrub","ground":"dry","square_metres":4,"spacing":1.00,"loss_percent":0,"has_guards":true,"has_mulch":true,"is_sheltered":true,"mix":[[1,1]]},{"id":2,"name":"Bank","ground":"dry","square_metres":5,"spacing":1.00,"loss_percent":0,"has_guards":true,"has_mulch":true,"is_sheltered":false,"mix":[[1,1]]}],"catalogue":[{"id":1,"name":"Nīkau","botanical_name":"","form":"tree","grounds":["dry"],"earliest_year":"third","needs_guard":true,"tray_size":12,"price":5.00}]}`
+
+test "a plan is read and written just as earlier versions did" {
+  expect json.try_decode<Plan>(earlier_text) == fixtures.gap_year_plan()
+  expect json.encode(fixtures.gap_year_plan()) == earlier_text
+  expect json.try_decode<Plan>(`{"name":"Bare","areas":[],"catalogue":[]}`) == Plan("Bare")
+}
+
 test "a file that breaks a rule isn't read" {
   (good, bad) = each(
     (`"id":2,"name":"Harakeke"`, `"id":1,"name":"Harakeke"`),

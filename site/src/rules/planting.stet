@@ -203,7 +203,8 @@ pub fn Planting.waiting_spots(self) -> Int {
 // The first year's plants that will grow tall enough to shelter later ones.
 pub fn Planting.nurse_plants(self) -> Int {
   // That's everything on year 1's drop-off list but its sedges and grasses.
-  claim result == @allocations.sum(it => if it.species.form == :sedge { 0 } else { it.scheduled(:first) })
+  claim result
+    == @allocations.sum(it => if it.species.form == :sedge { 0 } else { it.scheduled(:first) })
 
   @allocations.sum(it => if it.species.form.gives_shelter { it.new_plants(:first) } else { 0 })
 }

@@ -1,6 +1,7 @@
 // What a new plan and a new area begin with. These are typical figures for a lowland stream, and
 // not any nursery's own.
 import ./area { Area, Parts, Percent, Spacing }
+import ./area_names
 import ./plan { Plan }
 import ./species { Form, Ground, Price, Species, TraySize, Year }
 
@@ -75,15 +76,13 @@ table usual_spacing_and_loss(ground: Ground) -> (Spacing, Percent) {
 }
 
 pub fn new_area(ground: Ground, plan: Plan) -> Area {
-  var number = 1
-  while plan.areas.any(it => it.name == "{ground.label} area {number}") { number += 1 }
   (spacing, loss_percent) = usual_spacing_and_loss(ground)
 
   // A flood would carry guards and mulch off wet ground.
   stays_put = ground != :wet
   Area {
     id: 0,
-    name: "{ground.label} area {number}",
+    name: area_names.numbered("{ground.label} area", 1, area_names.keys_of(plan.areas)),
     ground,
     square_metres: 200,
     spacing,

@@ -1,5 +1,6 @@
 // An area's ground, size and spacing, and the care that its plants get.
 import unicode
+import widgets/toasts
 import ../rules/area { Area }
 import ../rules/species { Ground }
 import ../state
@@ -10,8 +11,13 @@ pub view AreaForm(area: Area) {
   fn change(make_change: pure fn(edit Area)) { state.change_area(area.id, make_change) }
 
   fn rename(typed: Str) {
-    name = unicode.trim(typed)
-    if not name.is_empty() { change(it => it.name = name) }
+    (id, name) = (area.id, unicode.trim(typed))
+    if name.is_empty() { return }
+    if state.plan.has_other_area_called(id, name) {
+      toasts.show("There's already an area called {name}.", kind: :error, duration: 8s)
+    } else {
+      state.change(plan => plan.rename_area(id, name))
+    }
   }
 
   <div class="fields">
