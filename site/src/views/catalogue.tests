@@ -1,5 +1,5 @@
 import json
-import test_tabs { css, role }
+import test_tabs { css, open_tab, role }
 import ../page_helpers { enter, headline, open_small_plan, rows, save_elsewhere, saved_plan }
 import ../rules/fixtures
 
@@ -75,6 +75,24 @@ test "a species that no longer needs a guard or shelter goes in at once, unguard
   tab.click("Save")
   tab.click("Drop-off lists")
   expect rows(tab, "docket-2")[1] == "Māhoe | 26 | 2 trays + 2 | New"
+}
+
+test "the form takes a price with a dollar sign" {
+  tab = open_tab("/")
+  for label in ["Species", "Edit Māhoe"] { tab.click(label) }
+  tab.type("Price of a plant", "$4.10")
+  tab.click("Save")
+  expect tab.count(css("dialog")) == 0 and headline(tab)[0] == "$8,448.41"
+}
+
+test "the form refuses a decimal comma, says why, and saves nothing" {
+  tab = open_tab("/")
+  for label in ["Species", "Edit Māhoe"] { tab.click(label) }
+  tab.type("Name", "Whiteywood")
+  tab.type("Price of a plant", "4,10")
+  tab.click("Save")
+  expect tab.texts(css("dialog .alert")) == ["The price must be a number, such as 12 or 1.5."]
+  expect tab.value("Price of a plant") == "4,10" and tab.stored(:unsent, "plan") is none
 }
 
 const changed_elsewhere =
