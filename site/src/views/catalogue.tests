@@ -1,5 +1,5 @@
 import json
-import test_tabs { css, open_tab, role }
+import test_tabs { css, open_tab, role, wait }
 import ../page_helpers { enter, headline, open_small_plan, rows, save_elsewhere, saved_plan }
 import ../rules/fixtures
 
@@ -93,6 +93,36 @@ test "the form refuses a decimal comma, says why, and saves nothing" {
   tab.click("Save")
   expect tab.texts(css("dialog .alert")) == ["The price must be a number, such as 12 or 1.5."]
   expect tab.value("Price of a plant") == "4,10" and tab.stored(:unsent, "plan") is none
+}
+
+table Figure | in_table: Str        | in_form: Str       | subject: Str {
+  price      | "Price of Sedge"     | "Price of a plant" | "The price"
+  tray_size  | "Tray size of Sedge" | "Plants in a tray" | "The tray size"
+}
+
+test "the form and the table take the same entries, and refuse the rest for the same reason" {
+  set_time_limit(5m)
+  (figure, start) = (each(Figure.all), each("", " $", "-"))
+  digits = each("", "0", "500", "10,000", "lots")
+  tab = open_small_plan()
+  tab.click("Species")
+  for ending in ["", "1", ".10", ".105", ",10", "%"] {
+    typed = "{start}{digits}{ending}"
+    enter(tab, figure.in_table, typed)
+    (from_table, notices) = (saved_plan(tab), tab.texts(css(".toast")))
+    save_elsewhere(tab, fixtures.small_plan())
+    tab.click("Edit Sedge")
+    enter(tab, figure.in_form, typed)
+    expect saved_plan(tab) == from_table
+    reasons =
+      notices.map(it => it.replace(figure.in_table, figure.subject).cut_text(", so it's").0 + ".")
+    expect tab.texts(css("dialog .alert")) == reasons and tab.count(css("dialog")) == reasons.size
+    tab.press("escape")
+    save_elsewhere(tab, fixtures.small_plan())
+
+    // This lets the table's notice fade.
+    wait(10s)
+  }
 }
 
 const changed_elsewhere =
