@@ -1,8 +1,9 @@
 // The form for adding a species, or changing all that's known about one.
 import unicode
 import widgets/dialog
-import ../rules/species { Form, Ground, Species, Year }
+import ../rules/species { Form, Ground, Price, Species, TraySize, Year }
 import ../state
+import ./entry { read_number }
 
 pub type Subject = new | existing(Species)
 
@@ -26,6 +27,10 @@ fn problem_with(draft: Species, others: [Species]) -> Text? {
 
 pub view SpeciesDialog(subject: Subject, on.close) {
   var draft = if subject is :existing(species) { species } else { Species { id: 0, name: "" } }
+
+  // These stay as they're typed, and are read at Save in the same way as the table's.
+  var typed_tray_size = "{@draft.tray_size}"
+  var typed_price = "{@draft.price}"
   var problem: Text? = none
   live title = if subject is :new { "New species" } else { "Edit species" }
 
@@ -34,7 +39,17 @@ pub view SpeciesDialog(subject: Subject, on.close) {
 
   fn save() {
     if @is_stale { return }
-    species = Species { ..@draft, name: unicode.trim(@draft.name) }
+    tray_size = read_number<TraySize>(@typed_tray_size) catch refused {
+      @problem = "The tray size {refused.reason}."
+      return
+    }
+
+    price = read_number<Price>(@typed_price) catch refused {
+      @problem = "The price {refused.reason}."
+      return
+    }
+
+    species = Species { ..@draft, name: unicode.trim(@draft.name), tray_size, price }
     others = state.plan.catalogue.filter(it => subject != :existing(it))
     @problem = problem_with(species, others)
     if @problem is not none { return }
@@ -72,12 +87,12 @@ pub view SpeciesDialog(subject: Subject, on.close) {
         </label>
         <label>
           "Plants in a tray"
-          <input inputmode="numeric" value={edit @draft.tray_size} aria-label="Plants in a tray"/>
+          <input inputmode="numeric" value={edit @typed_tray_size} aria-label="Plants in a tray"/>
           <small>"From 1 to 500"</small>
         </label>
         <label>
           "Price of a plant"
-          <input inputmode="decimal" value={edit @draft.price} aria-label="Price of a plant"/>
+          <input inputmode="decimal" value={edit @typed_price} aria-label="Price of a plant"/>
           <small>"Without GST, as in 3.50"</small>
         </label>
       </div>
