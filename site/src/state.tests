@@ -1,5 +1,5 @@
 import json
-import test_tabs { BrowserTab, css, open_blank_tab, open_tab }
+import test_tabs { BrowserTab, TabStorageArea, css, open_blank_tab, open_tab }
 import ./page_helpers { enter, headline, open_small_plan, save_elsewhere, saved_plan }
 import ./rules/fixtures
 
@@ -111,6 +111,25 @@ test "an earlier version's plan isn't passed off as the latest" {
   tab.store(:unsent, "plan", "\{")
   tab.reload()
   expect tab.is_visible("The plan saved in this browser couldn't be read, so this is an older one.")
+}
+
+fn open_damaged(area: TabStorageArea, saved: Str) -> BrowserTab {
+  tab = open_tab("/")
+  tab.store(area, "plan", saved)
+  tab.reload()
+  tab
+}
+
+fn rescued(tab: BrowserTab) -> List<u8> {
+  tab.click("Save it to a file")
+  download = tab.downloads().last() else panic("a file was downloaded")
+  download.body
+}
+
+test "a saved plan that can't be read can be saved to a file, whichever version saved it" {
+  tab = open_damaged(each(TabStorageArea.unsent, :local), `{"name":"Waiiti`)
+  expect tab.is_visible("The plan saved in this browser couldn't be read, so this is the example.")
+  expect rescued(tab) == `{"name":"Waiiti`.bytes
 }
 
 test "an area is brought back after a switch has been turned off and on again" {
