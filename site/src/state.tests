@@ -113,8 +113,8 @@ test "an earlier version's plan isn't passed off as the latest" {
   expect tab.is_visible("The plan saved in this browser couldn't be read, so this is an older one.")
 }
 
-fn open_damaged(area: TabStorageArea, saved: Str) -> BrowserTab {
-  tab = open_tab("/")
+fn open_damaged(area: TabStorageArea, saved: Str, browser: Str = "tab") -> BrowserTab {
+  tab = open_tab("/", browser: browser)
   tab.store(area, "plan", saved)
   tab.reload()
   tab
@@ -130,6 +130,42 @@ test "a saved plan that can't be read can be saved to a file, whichever version 
   tab = open_damaged(each(TabStorageArea.unsent, :local), `{"name":"Waiiti`)
   expect tab.is_visible("The plan saved in this browser couldn't be read, so this is the example.")
   expect rescued(tab) == `{"name":"Waiiti`.bytes
+}
+
+fn damaged_texts() -> List<Text> {
+  whole = json.encode(fixtures.small_plan())
+  [
+    "",
+    whole.first_bytes(whole.size - 1),
+    " \u{feff}{whole}\r\n\u{0}🌱\n",
+    json.pretty(whole.replace(`"tray_size":40`, `"tray_size":0`)),
+    whole.replace(`"id":2,"name":"Bank"`, `"id":1,"name":"Bank"`),
+  ]
+}
+
+test "however it's damaged, the file has just the latest text, which also stays where it was" {
+  set_time_limit(2m)
+  (area, saved) = (each(TabStorageArea.unsent, :local), each(damaged_texts()))
+  tab = open_damaged(area, saved)
+  if area == :unsent {
+    tab.store(:local, "plan", each("older, and damaged too", json.encode(fixtures.small_plan())))
+  }
+
+  expect rescued(tab) == saved.bytes and tab.stored(area, "plan") == saved
+}
+
+test "the file has the text that was warned of, though another tab has since saved over it" {
+  area = each(TabStorageArea.unsent, :local)
+  other = open_damaged(area, "\{")
+  enter(other, "Size", "50")
+
+  // A frozen tab misses all that the other one wrote.
+  frozen = open_damaged(area, "\{", browser: "frozen")
+  for key in other.stored_keys(:unsent) {
+    frozen.store(:unsent, key, other.stored(:unsent, key), is_heard: false)
+  }
+
+  expect rescued(frozen) == "\{".bytes
 }
 
 test "an area is brought back after a switch has been turned off and on again" {
