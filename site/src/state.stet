@@ -27,6 +27,15 @@ pub live is_unreadable = @store.is_unreadable or (@store.found is none and @earl
 pub live can_undo = @history.can_undo()
 pub live can_redo = @history.can_redo()
 
+// The text that `is_unreadable` is about. Returns none if it has gone from the browser since.
+pub fn unreadable_text() -> Text? {
+  if not @store.is_unreadable { return Storage.get(:local, "plan") }
+
+  // If another tab has saved over it meanwhile, that tab's slot has set it aside.
+  @store.read_again()
+  Storage.get(:unsent, if @store.is_unreadable { "plan" } else { "plan.unread" })
+}
+
 fn forget_history() {
   @history.clear()
   @is_sliding = false

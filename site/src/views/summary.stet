@@ -1,5 +1,6 @@
 // The plan's name, its headline figures and its warnings, which top every screen and every
 // printout.
+import browser
 import icons { Icon }
 import ../rules/budget
 import ../rules/species { Year }
@@ -59,12 +60,18 @@ pub view Summary() {
   </header>
 }
 
+fn save_unreadable() {
+  text = state.unreadable_text() else return state.say_turned_down()
+  Files.download(File([text], "Unreadable plan.json"))
+}
+
 pub view Warnings() {
   if state.is_unreadable {
     shown = if state.is_example { "the example" } else { "an older one" }
-    <p class="alert warning" role="alert">
-      "The plan saved in this browser couldn't be read, so this is {shown}."
-    </p>
+    <div class="alert warning unreadable" role="alert">
+      <p>"The plan saved in this browser couldn't be read, so this is {shown}."</p>
+      <button class="small screen-only" on.click={save_unreadable()}>"Save it to a file"</button>
+    </div>
   }
   for area in state.order.unplanted {
     <p class="alert danger" role="alert">
