@@ -1,6 +1,6 @@
 // An area that's short of shelter is named wherever a crew or a funder will look.
 import test_tabs { BrowserTab, css, wait }
-import ./page_helpers { enter, headline, open_plan }
+import ./page_helpers { enter, headline, open_plan, rows }
 import ./rules/area { Area, Parts }
 import ./rules/starters
 import ./screens { Screen }
@@ -62,6 +62,16 @@ test "year 3's spots need shelter too, a grass gives none, and one plant each is
     "Leave 22 spots open for Māhoe, which goes in once there's shelter, in year 2.",
     "Leave 22 spots open for Tītoki, which goes in once there's shelter, in year 3.",
   ]
+}
+
+test "an area that's already sheltered isn't warned of, and stays so without its mulch" {
+  tab = open_gully([("Māhoe", 10)])
+  tab.click("Already sheltered")
+  expect top_warnings(tab) == [] and headline(tab)[0] == "$1,417.62"
+  tab.click("Mulch")
+  expect tab.is_checked("Already sheltered") and headline(tab)[0] == "$1,337.91"
+  tab.click("Drop-off lists")
+  expect rows(tab, "docket-1") == ["Māhoe Melicytus ramiflorus | 88 | 7 trays + 4 | New, guarded"]
 }
 
 test "however many areas are warned of, their mixes can still be reached" {
