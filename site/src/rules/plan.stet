@@ -69,6 +69,14 @@ pub Plan is StandIn {
         identical(plan.areas[i], Area { ..it, name: plan.areas[i].name })
       }
 
+    // The first area to have a name keeps it.
+    claim if result is some(plan) {
+      every i, it in saved.areas {
+        plan.areas[i].name == it.name
+          or any j in 0..i { name_key(saved.areas[j].name) == name_key(it.name) }
+      }
+    }
+
     SavedPlan { name, rates, holds_leftovers, areas, catalogue } = take saved
     Plan { name, rates, holds_leftovers, areas: area_names.number_repeats(areas), catalogue }
   }
@@ -142,7 +150,7 @@ pub fn Plan.has_other_area_called(self, id: Int, name: Str) -> Bool {
 // It does nothing if another area has that name, or if this one has been removed.
 pub fn Plan.rename_area(edit self, id: Int, name: Str) {
   spec is_free = every it in old @areas { it.id == id or name_key(it.name) != name_key(name) }
-  claim @areas.size == (old @areas).size
+  claim identical(self, Plan { ..old self, areas: @areas }) and @areas.size == (old @areas).size
   claim every i, it in old @areas {
     identical(@areas[i], if it.id == id and is_free { Area { ..it, name } } else { it })
   }
