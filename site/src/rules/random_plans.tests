@@ -5,6 +5,7 @@ import ./area { Area, Metres, Parts }
 import ./plan { Plan }
 import ./rates { Rates }
 import ./species { Form, Ground, Nzd, Species, Year }
+import ./budget
 
 // The seeds from 0 up to this are tried on every run.
 pub const fixed_seeds = 40
@@ -112,4 +113,24 @@ test "the fixed seeds reach each of the odd cases" {
   expect second_batches.any(it => it.in_hand > 0 and it.assigned == 0)
   expect second_batches.any(it => it.in_hand > 0 and it.trays > 0)
   expect second_batches.any(it => it.held_over > 0 and it.spare > 0)
+}
+
+// What the page gave for each fixed seed before it had counts.
+const earlier_costs: List<Nzd> = [
+  0.00, 21460.18, 4539.95, 538.96, 14863.68, 656843.38, 135165.15, 0.00, 102727.40, 740.47, 0.00,
+  32818.61, 270702.63, 1074.65, 68705.77, 20152.31, 3477.25, 19077.55, 30225.96, 1478.74, 454.92,
+  1746518.01, 19176.84, 1330.63, 1543.84, 12052.02, 15428.82, 0.00, 4131.97, 1018.98, 34092.44,
+  1097.96, 7475.15, 141.28, 511.05, 1395.46, 173.74, 69088.61, 1671.49, 104.02,
+]
+
+const earlier_held: List<Int> = [
+  0, 0, 8, 0, 12, 17, 4, 0, 0, 1, 0, 0, 14, 0, 0, 0, 0, 0, 0, 0, 0, 37, 0, 11, 0, 0, 8, 0, 2, 0, 0,
+  0, 0, 3, 0, 2, 0, 51, 58, 0,
+]
+
+test "a plan without counts costs and holds what it did before there were any" {
+  seed = each(0..fixed_seeds)
+  plan = random_plan(seed)
+  expect budget.three_year_cost(plan.order(), plan.rates) == earlier_costs[seed]
+  expect Year.all.sum(year => plan.order().held_over(year)) == earlier_held[seed]
 }
