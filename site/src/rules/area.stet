@@ -1,5 +1,5 @@
 // One piece of the site, with the mix of species that's wanted on it.
-import ./species { Ground, Species }
+import ./species { Counting, Ground, Species }
 
 pub type SquareMetres = Int
   where 1 <= it <= 10_000_000, "must be a whole number from 1 to 10,000,000"
@@ -8,6 +8,7 @@ pub type Metres = Decimal(2)
 pub type Spacing = Metres where 0.2 <= it <= 10, "must be from 0.2 to 10 metres"
 pub type Percent = Int where 0 <= it <= 100, "must be a whole number from 0 to 100"
 pub type Parts = Int where 0 <= it <= 100, "must be a whole number from 0 to 100"
+pub type Dead = Int where it >= 0, "must be a whole number, 0 or more"
 
 pub data Area {
   key id: Int,
@@ -24,6 +25,10 @@ pub data Area {
   // The parts wanted of each species, by its id. They needn't add up to 100. A species stays here
   // when it stops suiting the ground, so that its share comes back if that's changed again.
   mix: Map<Int, Parts> = Map(),
+  // The dead that have been counted, by species' id. A count stays, whatever later edits do to the
+  // number planted. It's none in place of empty, so that a plan without counts is saved as it
+  // always was.
+  counts: Map<(Int, Counting), Dead>? = none,
 }
 
 const square_centimetres_in_a_metre = 10_000
@@ -45,3 +50,40 @@ pub fn Area.parts_of(self, species: Species) -> Parts {
 }
 
 pub fn Area.take_out(edit self, species_id: Int) { @mix.retain((id, _) => id != species_id) }
+
+// Returns none if the species is uncounted.
+pub fn Area.dead(self, species_id: Int, counting: Counting) -> Dead? {
+  (try @counts).get((species_id, counting))
+}
+
+pub fn Area.set_dead(edit self, species_id: Int, counting: Counting, dead: Dead?) {
+  claim identical(self, Area { ..old self, counts: @counts })
+  claim @dead(species_id, counting) == dead
+  claim every id: Int {
+    every other: Counting {
+      (id == species_id and other == counting) or @dead(id, other) == old @dead(id, other)
+    }
+  }
+
+  var counts = @counts.take() else Map<(Int, Counting), Dead>()
+  if dead is some(number) {
+    counts[(species_id, counting)] = number
+  } else {
+    _ = counts.swap_remove((species_id, counting))
+  }
+
+  if not counts.is_empty() { @counts = counts }
+}
+
+pub fn Area.counted_ids(self) -> List<Int> {
+  counts = @counts else return []
+  counts.keys().map(it => it.0)
+}
+
+pub fn Area.without_counts(self) -> Area { Area { ..self, counts: none } }
+
+// Forgets a species that's been deleted, whose id another may be given.
+pub fn Area.forget(edit self, species_id: Int) {
+  @take_out(species_id)
+  for counting in Counting.all { @set_dead(species_id, counting, none) }
+}

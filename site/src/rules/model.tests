@@ -1,5 +1,5 @@
 // Compares generated sites with a slow model that handles one plant at a time.
-import ./area { Area, Parts, Percent }
+import ./area { Area, Metres, Parts, Percent }
 import ./budget { Costs, Work }
 import ./plan { Plan }
 import ./rates { Rates }
@@ -7,6 +7,7 @@ import ./species { Ground, Nzd, Price, Species, Year }
 
 type SmallTray = Int where 1 <= it <= 50
 type SmallSize = Int where 1 <= it <= 150
+type SmallCount = Int where 0 <= it <= 60
 type Centimetres = Int where 60 <= it <= 300
 
 data DrawnSpecies {
@@ -26,6 +27,8 @@ data DrawnArea {
   has_guards: Bool,
   has_mulch: Bool,
   parts: [Parts; 4],
+  // Each species' counts, before years 2 and 3.
+  dead: [[SmallCount?; 2]; 4],
 }
 
 fn plan_of(catalogue: [DrawnSpecies], areas: [DrawnArea]) -> Plan {
@@ -44,18 +47,25 @@ fn plan_of(catalogue: [DrawnSpecies], areas: [DrawnArea]) -> Plan {
   }
 
   for drawn in areas {
-    plan.add_area(Area {
+    var area = Area {
       id: 0,
       name: "",
       ground: drawn.ground,
       square_metres: drawn.size,
-      spacing: area.Metres.units(drawn.spacing),
+      spacing: Metres.units(drawn.spacing),
       loss_percent: drawn.loss,
       is_sheltered: drawn.is_sheltered,
       has_guards: drawn.has_guards,
       has_mulch: drawn.has_mulch,
       mix: Map.of(plan.catalogue, it => (it.id, drawn.parts[it.id - 1])),
-    })
+    }
+
+    for index, dead in drawn.dead {
+      area.set_dead(index + 1, :before_second, dead[0])
+      area.set_dead(index + 1, :before_third, dead[1])
+    }
+
+    plan.add_area(area)
   }
 
   plan
@@ -83,10 +93,12 @@ fn spots_by_species(area: DrawnArea, catalogue: [DrawnSpecies]) -> List<Int> {
 fn needs_by_year(index: Int, catalogue: [DrawnSpecies], areas: [DrawnArea]) -> List<Int> {
   var needs = List.filled(3, 0)
   for drawn in areas {
-    var planted = spots_by_species(drawn, catalogue)[index]
+    spots = spots_by_species(drawn, catalogue)[index]
+    var planted = spots
     for year in (if drawn.is_sheltered { 0 } else { Int(catalogue[index].year) })..3 {
       needs[year] += planted
       planted = (planted * drawn.loss + 99) / 100
+      if year < 2 and drawn.dead[index][year] is some(counted) { planted = min(counted, spots) }
     }
   }
 
@@ -175,6 +187,9 @@ fn used_by_year(
 
         used.weeding_minutes += spots[at] * rates.weeding_minutes
         dead[at] = rounded_up(empty_spots * drawn.loss, 100)
+        if year < 2 and drawn.dead[index][year] is some(counted) {
+          dead[at] = min(counted, spots[at])
+        }
       }
 
       if not holds_leftovers { in_open_tray = 0 }

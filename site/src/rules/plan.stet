@@ -7,7 +7,7 @@ import ./budget { three_year_cost }
 import ./order { Order }
 import ./planting { can_be_filled, follows_mix }
 import ./rates { Rates }
-import ./species { Nzd, Species }
+import ./species { Counting, Nzd, Species }
 
 pub type Plan {
   pub name: Text,
@@ -182,8 +182,12 @@ pub fn Plan.add_species(edit self, species: Species) -> ignorable Int {
 
   // Nothing is ordered of it until someone puts it in a mix.
   claim identical(@areas, old @areas) and every area in @areas { not area.mix.has(result) }
+  claim every area in @areas {
+    every counting: Counting { area.dead(result, counting) is none }
+  }
 
-  id = unused_id(@catalogue.map(it => it.id) + @areas.flat_map(it => it.mix.keys()))
+  in_areas = @areas.flat_map(it => it.mix.keys()) + @areas.flat_map(it => it.counted_ids())
+  id = unused_id(@catalogue.map(it => it.id) + in_areas)
   @catalogue.push(Species { ..species, id })
   id
 }
@@ -196,11 +200,11 @@ pub fn Plan.change_species(edit self, id: Int, make_change: pure fn(edit Species
   @catalogue[at] = Species { ..species, id }
 }
 
-// The species leaves every mix too.
+// The species leaves every mix too, and its counts go with it.
 pub fn Plan.remove_species(edit self, id: Int) {
   claim @catalogue == (old @catalogue).filter(it => it.id != id)
 
   at = @catalogue.find_where(it => it.id == id) else return
   _ = @catalogue.remove(at)
-  for area_id in @areas.map(it => it.id) { @change_area(area_id, area => area.take_out(id)) }
+  for area_id in @areas.map(it => it.id) { @change_area(area_id, area => area.forget(id)) }
 }

@@ -33,6 +33,37 @@ test "a new species doesn't inherit the shares of one that was removed" {
   expect id == mahoe.id and not plan.areas[1].mix.has(id)
 }
 
+test "counts are saved, and clearing the last leaves the plan as it was" {
+  var plan = fixtures.small_plan()
+  plan.change_area(2, it => it.set_dead(manuka.id, :before_third, 0))
+  text = json.encode(plan)
+  expect json.try_decode<Plan>(text) == plan and text.contains(`"counts":[[[2,"before_third"],0]]`)
+  expect json.try_decode<Plan>(text.replace(`"before_third"],0`, `"before_third"],-1`)) is none
+  plan.change_area(2, it => it.set_dead(manuka.id, :before_third, none))
+  expect plan == fixtures.small_plan()
+}
+
+test "deleting a species removes its counts, and no others" {
+  var plan = fixtures.small_plan()
+  plan.change_area(2, it => it.set_dead(mahoe.id, :before_third, 4))
+  var expected = copy plan
+  for id in [1, 2] {
+    for counting in Counting.all {
+      plan.change_area(id, it => it.set_dead(manuka.id, counting, 5))
+    }
+  }
+
+  plan.remove_species(manuka.id)
+  expected.remove_species(manuka.id)
+  expect plan == expected and plan.areas[1].dead(mahoe.id, :before_third) == 4
+}
+
+test "a new species doesn't inherit a count that a file gives to a missing one" {
+  var plan = fixtures.small_plan()
+  plan.change_area(2, it => it.set_dead(4, :before_second, 5))
+  expect plan.add_species(manuka) == 5
+}
+
 test "each suggested mix adds up to 100, and has enough shelter" {
   var plan = empty_plan("New")
   for ground in Ground.all { plan.add_area(new_area(ground, plan)) }

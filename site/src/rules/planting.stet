@@ -1,24 +1,43 @@
 // Fills an area's spots with species, and says in which year each plant goes in.
-import ./area { Area, Percent }
+import ./area { Area, Dead, Percent }
 import ./shares { apportion }
-import ./species { Species, Year }
+import ./species { Counting, Species, Year }
 
 // The spots that one species has in one area.
-pub data Allocation { species: Species, spots: Int, year: Year, loss_percent: Percent }
-  where spots >= 0
+pub data Allocation {
+  species: Species,
+  spots: Int,
+  year: Year,
+  loss_percent: Percent,
+  dead_before_second: Dead? = none,
+  dead_before_third: Dead? = none,
+} where spots >= 0
 
 // The plants that a year should bring: one for each spot in the allocation's own year, and after
-// that, one for each of the year before's that was lost.
+// that, one for each that was counted dead, or else for each of the year before's that's expected
+// to be lost.
 pub spec fn Allocation.scheduled(self, year: Year) -> Int {
   opaque
 
   claim result >= 0
 
+  counted = if year == :second { @dead_before_second } else { @dead_before_third }
   match year.number - @year.number {
     0 => @spots
-    1 => lost_from(@spots, @loss_percent)
-    2 => lost_from(lost_from(@spots, @loss_percent), @loss_percent)
+    1 => replaced(counted, @spots, lost_from(@spots, @loss_percent))
+    2 => {
+      in_second = replaced(@dead_before_second, @spots, lost_from(@spots, @loss_percent))
+      replaced(counted, @spots, lost_from(in_second, @loss_percent))
+    }
     else => 0
+  }
+}
+
+spec fn replaced(counted: Dead?, spots: Int, expected: Int) -> Int {
+  if counted is some(dead) {
+    if dead <= spots { dead } else { spots }
+  } else {
+    expected
   }
 }
 
@@ -29,18 +48,37 @@ pub fn Allocation.new_plants(self, year: Year) -> Int {
   if year == @year { @spots } else { 0 }
 }
 
-// The plants that take the place of those lost since the year before. Replacements die at the same
-// rate as any other plant, and one that gets through its first year is taken to be established.
+// The spots that were planted in the years before this one.
+pub fn Allocation.planted_before(self, year: Year) -> Int {
+  if @year.number < year.number { @spots } else { 0 }
+}
+
+// Replacements are expected to die at the same rate as any other plant, and one that gets through
+// its first year is taken to be established.
+pub fn Allocation.expected_losses(self, counting: Counting) -> Int {
+  spec year_before = if counting == :before_second { Year.first } else { Year.second }
+  claim result == lost_from(@scheduled(year_before), @loss_percent)
+  claim 0 <= result <= @planted_before(counting.year)
+
+  lost_in_first = losses(@new_plants(:first), @loss_percent)
+  if counting == :before_second { return lost_in_first }
+  replaced_in_second = min(@dead_before_second else lost_in_first, @planted_before(:second))
+  losses(@new_plants(:second) + replaced_in_second, @loss_percent)
+}
+
+// The plants that take the place of those lost since the year before.
 pub fn Allocation.replacements(self, year: Year) -> Int {
   claim 0 <= result <= @spots
   claim if year.number <= @year.number { result == 0 } else { result == @scheduled(year) }
 
-  lost_in_first = losses(@new_plants(:first), @loss_percent)
-  match year {
+  lost = match year {
     :first => 0
-    :second => lost_in_first
-    :third => losses(@new_plants(:second) + lost_in_first, @loss_percent)
+    :second => @dead_before_second else @expected_losses(:before_second)
+    :third => @dead_before_third else @expected_losses(:before_third)
   }
+
+  // An edit since the count may have left fewer planted than were counted dead.
+  min(lost, @planted_before(year))
 }
 
 pub fn Allocation.plants(self, year: Year) -> Int {
@@ -71,8 +109,13 @@ pub type Planting { pub readonly area: Area, pub readonly allocations: List<Allo
   claim every it in @allocations {
     it.year == if @area.is_sheltered { Year.first } else { it.species.earliest_year }
   }
-  // Every species is lost at the area's rate.
+  // Every species is expected to be lost at the area's rate.
   claim every it in @allocations { it.loss_percent == @area.loss_percent }
+  // Every species has the counts that were made of it in this area.
+  claim every it in @allocations {
+    it.dead_before_second == @area.dead(it.species.id, :before_second)
+      and it.dead_before_third == @area.dead(it.species.id, :before_third)
+  }
 
 pub spec fn can_be_filled(area: Area, catalogue: [Species]) -> Bool {
   catalogue.any(it => area.parts_of(it) > 0 and it.grounds.has(area.ground))
@@ -112,6 +155,8 @@ pub fn plant(area: Area, catalogue: [Species]) -> Planting? {
       spots: counts[at],
       year,
       loss_percent: area.loss_percent,
+      dead_before_second: area.dead(species.id, :before_second),
+      dead_before_third: area.dead(species.id, :before_third),
     })
   }
 

@@ -18,6 +18,12 @@ pub table Year | number: Int {
   third        | 3
 }
 
+// An autumn's count of the dead, and the season that replaces them.
+pub table Counting | year: Year {
+  before_second    | :second
+  before_third     | :third
+}
+
 // The shape that a plant grows into. Sedges and grasses stay too low to shelter a young tree.
 pub table Form | label: Str             | gives_shelter: Bool {
   sedge        | "Sedge or grass"       | false
