@@ -3,7 +3,7 @@ import ./area { Area, Metres, Parts, Percent }
 import ./budget { Costs, Work }
 import ./plan { Plan }
 import ./rates { Rates }
-import ./species { Ground, Nzd, Price, Species, Year }
+import ./species { Counting, Ground, Nzd, Price, Species, Year }
 
 type SmallTray = Int where 1 <= it <= 50
 type SmallSize = Int where 1 <= it <= 150
@@ -90,7 +90,13 @@ fn spots_by_species(area: DrawnArea, catalogue: [DrawnSpecies]) -> List<Int> {
   counts
 }
 
-fn needs_by_year(index: Int, catalogue: [DrawnSpecies], areas: [DrawnArea]) -> List<Int> {
+// Goes by just the first `known` countings.
+fn needs_by_year(
+  index: Int,
+  catalogue: [DrawnSpecies],
+  areas: [DrawnArea],
+  known: Int = 2,
+) -> List<Int> {
   var needs = List.filled(3, 0)
   for drawn in areas {
     spots = spots_by_species(drawn, catalogue)[index]
@@ -98,11 +104,17 @@ fn needs_by_year(index: Int, catalogue: [DrawnSpecies], areas: [DrawnArea]) -> L
     for year in (if drawn.is_sheltered { 0 } else { Int(catalogue[index].year) })..3 {
       needs[year] += planted
       planted = (planted * drawn.loss + 99) / 100
-      if year < 2 and drawn.dead[index][year] is some(counted) { planted = min(counted, spots) }
+      if year < known and drawn.dead[index][year] is some(counted) { planted = min(counted, spots) }
     }
   }
 
   needs
+}
+
+// The most that's worth holding at the end of a year. The years are numbered from 0 here, so a
+// year's number is also how many countings came before it.
+fn worth_holding(index: Int, catalogue: [DrawnSpecies], areas: [DrawnArea], year: Int) -> Int {
+  needs_by_year(index, catalogue, areas, known: year)[year + 1..].sum()
 }
 
 test "the order matches one that's filled a plant at a time" (
@@ -114,7 +126,7 @@ test "the order matches one that's filled a plant at a time" (
   plan.holds_leftovers = holds_leftovers
   for index, purchase in plan.order().purchases {
     needs = needs_by_year(index, catalogue, areas)
-    var in_open_tray = 0, spare = 0
+    var in_open_tray = 0
     for year in Year.all {
       var trays = 0
       for _ in 0..needs[Int(year)] {
@@ -125,12 +137,13 @@ test "the order matches one that's filled a plant at a time" (
         in_open_tray -= 1
       }
 
-      if not holds_leftovers or year == :third { spare += replace(edit in_open_tray, 0) }
+      most = if holds_leftovers { worth_holding(index, catalogue, areas, Int(year)) } else { 0 }
+      var spare = 0
+      while in_open_tray > most { (in_open_tray, spare) = (in_open_tray - 1, spare + 1) }
       expect purchase.batch(year).assigned == needs[Int(year)]
       expect purchase.batch(year).trays == trays
+      expect (purchase.batch(year).held_over, purchase.batch(year).spare) == (in_open_tray, spare)
     }
-
-    expect Year.all.sum(year => purchase.batch(year).spare) == spare
   }
 }
 
@@ -192,7 +205,8 @@ fn used_by_year(
         }
       }
 
-      if not holds_leftovers { in_open_tray = 0 }
+      most = if holds_leftovers { worth_holding(index, catalogue, areas, year) } else { 0 }
+      in_open_tray = min(in_open_tray, most)
     }
   }
 
@@ -260,4 +274,30 @@ test "holding leftovers saves what the model does, and never costs more" (
   if_held = used_by_year(catalogue, areas, true, rates).sum(it => it.costs(rates).total)
   expect plan.saving_from_leftovers() == if_left_spare - if_held
   expect plan.saving_from_leftovers() >= 0
+}
+
+test "a count never changes an earlier year" (
+  catalogue: [DrawnSpecies; 4],
+  areas: [DrawnArea; 3],
+  holds_leftovers: Bool,
+  rates: Rates,
+  counting: Counting,
+  recounts: [[SmallCount?; 4]; 3],
+) {
+  var plan = plan_of(catalogue, areas)
+  plan.holds_leftovers = holds_leftovers
+  before = plan.order()
+  for at, counts in recounts {
+    for index, dead in counts {
+      plan.change_area(at + 1, it => it.set_dead(index + 1, counting, dead))
+    }
+  }
+
+  after = plan.order()
+  for year in Year.all.filter(it => it.number < counting.year.number) {
+    expect after.plantings.map(it => it.plants(year)) == before.plantings.map(it => it.plants(year))
+    expect after.purchases.map(it => it.batch(year)) == before.purchases.map(it => it.batch(year))
+    expect budget.costs(after, year, rates) == budget.costs(before, year, rates)
+    expect budget.work(after, year, rates) == budget.work(before, year, rates)
+  }
 }

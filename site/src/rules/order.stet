@@ -2,7 +2,7 @@
 import ./area { Area }
 import ./planting { Planting, can_be_filled, follows_mix, plant }
 import ./species { Species, Year }
-import ./trays { Purchase, buy }
+import ./trays { Need, Purchase, buy }
 
 part proofs/pooling
 
@@ -20,6 +20,13 @@ pub type Order {
       purchase.batch(year).assigned == @plantings.sum(it => it.listed_of(purchase.species.id, year))
     }
   }
+  // What a year expects the later ones to need goes by just the counts that were made before it.
+  claim every purchase in @purchases {
+    every year: Year {
+      purchase.batch(year).expected_later
+        == @plantings.sum(it => it.foreseen_of(purchase.species.id, year))
+    }
+  }
   // Every species that an area gets is bought.
   claim every planting in @plantings {
     every allocation in planting.allocations {
@@ -31,11 +38,16 @@ pub type Order {
     every j in 0..i { @purchases[i].species.id != @purchases[j].species.id }
   }
 
-// The plants of one species that all the areas take in one year, replacements included.
-fn needed(plantings: [Planting], species_id: Int, year: Year) -> Int {
-  claim result == plantings.sum(it => it.listed_of(species_id, year))
+// What all the areas together need of one species in one year, replacements included.
+fn needed(plantings: [Planting], species_id: Int, year: Year) -> Need {
+  claim result.now == plantings.sum(it => it.listed_of(species_id, year))
+  claim result.later == plantings.sum(it => it.foreseen_of(species_id, year))
+  claim if year == :third { result.later == 0 }
 
-  plantings.sum(planting => planting.plants_of(species_id, year))
+  Need {
+    now: plantings.sum(planting => planting.plants_of(species_id, year)),
+    later: plantings.sum(planting => planting.expected_later_of(species_id, year)),
+  }
 }
 
 pub fn Order.new(areas: [Area], catalogue: [Species], holds_leftovers: Bool) -> Order {

@@ -1,3 +1,4 @@
+import ./area { Dead }
 import ./fixtures { bank, edge, mix, sedge, three_species }
 
 // Gives a species' (trays, assigned, held over, spare) for each year.
@@ -20,6 +21,24 @@ test "leftovers are held only as far as later years need them" {
   order = Order([edge(), bank()], three_species, true)
   expect batches(order, "Sedge") == [(2, 67, 8, 5), (0, 7, 1, 0), (0, 1, 0, 0)]
   expect batches(order, "Mānuka") == [(4, 95, 1, 0), (1, 17, 4, 4), (0, 4, 0, 0)]
+}
+
+// The edge's 67 sedges come in two trays of 40. It expects to lose 7, and then 1.
+fn held_sedges(before_second: Dead?, before_third: Dead?) -> List<(Int, Int, Int, Int)> {
+  var area = edge()
+  area.set_dead(sedge.id, :before_second, before_second)
+  area.set_dead(sedge.id, :before_third, before_third)
+  batches(Order([area], three_species, true), "Sedge")
+}
+
+test "spares that were given away don't come back for a high count" {
+  expect held_sedges(12, none) == [(2, 67, 8, 5), (1, 12, 2, 34), (0, 2, 0, 0)]
+  expect held_sedges(none, 2) == [(2, 67, 8, 5), (0, 7, 1, 0), (1, 2, 0, 39)]
+}
+
+test "held plants that aren't needed are spare in the year when that's known" {
+  expect held_sedges(0, none) == [(2, 67, 8, 5), (0, 0, 0, 8), (0, 0, 0, 0)]
+  expect held_sedges(none, 0) == [(2, 67, 8, 5), (0, 7, 1, 0), (0, 0, 0, 1)]
 }
 
 test "leftover sedges stay spare, though a dry area's mix asks for them" {

@@ -90,6 +90,31 @@ pub fn Allocation.plants(self, year: Year) -> Int {
   @new_plants(year) + @replacements(year)
 }
 
+// The plants that the years after this one would bring, if no more counts were made.
+pub spec fn Allocation.foreseen(self, year: Year) -> Int {
+  claim result >= 0
+
+  uncounted = Allocation { ..self, dead_before_second: none, dead_before_third: none }
+  match year {
+    :first => uncounted.scheduled(:second) + uncounted.scheduled(:third)
+    :second => Allocation { ..self, dead_before_third: none }.scheduled(:third)
+    :third => 0
+  }
+}
+
+fn Allocation.expected_later(self, year: Year) -> Int {
+  claim result == @foreseen(year)
+
+  match year {
+    :first => {
+      in_second = @new_plants(:second) + @expected_losses(:before_second)
+      in_second + @new_plants(:third) + losses(in_second, @loss_percent)
+    }
+    :second => @new_plants(:third) + @expected_losses(:before_third)
+    :third => 0
+  }
+}
+
 // Part of a plant counts as a whole one, so that the order is never short.
 fn losses(planted: Int, percent: Percent) -> Int {
   require planted >= 0
@@ -188,6 +213,16 @@ pub fn Planting.plants_of(self, species_id: Int, year: Year) -> Int {
   claim result == @listed_of(species_id, year)
 
   @allocations.sum(it => if it.species.id == species_id { it.plants(year) } else { 0 })
+}
+
+pub spec fn Planting.foreseen_of(self, species_id: Int, year: Year) -> Int {
+  @allocations.sum(it => if it.species.id == species_id { it.foreseen(year) } else { 0 })
+}
+
+pub fn Planting.expected_later_of(self, species_id: Int, year: Year) -> Int {
+  claim result == @foreseen_of(species_id, year)
+
+  @allocations.sum(it => if it.species.id == species_id { it.expected_later(year) } else { 0 })
 }
 
 // The rows of a year's drop-off list.

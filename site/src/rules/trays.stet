@@ -1,6 +1,9 @@
 // Rounds one species' needs up to whole nursery trays, and accounts for what's left over.
 import ./species { Nzd, Species, TraySize, Year }
 
+// The plants of one species that a year puts in, and those that it expects the later years to.
+pub data Need { now: Int, later: Int } where now >= 0 and later >= 0
+
 // One species' trays in one year, and what becomes of their plants.
 pub type Batch {
   pub readonly tray_size: TraySize,
@@ -10,7 +13,9 @@ pub type Batch {
   pub readonly in_hand: Int,
   // The plants that go into the ground this year.
   pub readonly assigned: Int,
-  // The plants that are kept for a later year, which needs them.
+  // The plants that later years are expected to need, going by the counts made before this one.
+  pub readonly expected_later: Int,
+  // The plants that are kept for those years.
   pub readonly held_over: Int,
   pub readonly spare: Int,
 }
@@ -20,14 +25,23 @@ pub type Batch {
   // One tray fewer wouldn't have been enough.
   claim @trays == 0 or @in_hand + (@trays - 1) * @tray_size < @assigned
 
-fn Batch.new(tray_size: TraySize, in_hand: Int, assigned: Int, most_to_hold: Int) -> Batch {
-  require in_hand >= 0 and assigned >= 0 and most_to_hold >= 0
+fn Batch.new(tray_size: TraySize, in_hand: Int, need: Need, holds_leftovers: Bool) -> Batch {
+  require in_hand >= 0
 
-  trays = max(0, assigned - in_hand).ceil_div(tray_size)
+  trays = max(0, need.now - in_hand).ceil_div(tray_size)
   ordered = trays * tray_size
-  left_over = in_hand + ordered - assigned
-  held_over = min(left_over, most_to_hold)
-  Batch { tray_size, trays, ordered, in_hand, assigned, held_over, spare: left_over - held_over }
+  left_over = in_hand + ordered - need.now
+  held_over = if holds_leftovers { min(left_over, need.later) } else { 0 }
+  Batch {
+    tray_size,
+    trays,
+    ordered,
+    in_hand,
+    assigned: need.now,
+    expected_later: need.later,
+    held_over,
+    spare: left_over - held_over,
+  }
 }
 
 // One species' trays over the three years.
@@ -45,13 +59,14 @@ pub fn Purchase.batch(self, year: Year) -> Batch {
   }
 }
 
-// Nothing is held unless that was chosen. If it was, just the leftovers that later years need are.
+// Nothing is held unless that was chosen. If it was, just the leftovers that later years are
+// expected to need are.
 pub spec fn Purchase.holds_as_chosen(self, holds_leftovers: Bool) -> Bool {
   if not holds_leftovers {
     return every year: Year { @batch(year).in_hand == 0 and @batch(year).held_over == 0 }
   }
 
-  holds_for(@first, @second.assigned + @third.assigned) and holds_for(@second, @third.assigned)
+  holds_for(@first, @first.expected_later) and holds_for(@second, @second.expected_later)
 }
 
 spec fn holds_for(batch: Batch, needed_later: Int) -> Bool {
@@ -61,16 +76,22 @@ spec fn holds_for(batch: Batch, needed_later: Int) -> Bool {
 pub fn Purchase.cost(self, year: Year) -> Nzd { @species.price * @batch(year).ordered }
 
 // Buys for the plants that are needed in each of the three years.
-pub fn buy(species: Species, needs: (Int, Int, Int), holds_leftovers: Bool) -> Purchase {
-  require needs.0 >= 0 and needs.1 >= 0 and needs.2 >= 0
+pub fn buy(species: Species, needs: (Need, Need, Need), holds_leftovers: Bool) -> Purchase {
+  require needs.2.later == 0
   claim result.species == species
-  claim (result.first.assigned, result.second.assigned, result.third.assigned) == needs
+  claim every (batch, need) in [
+    (result.first, needs.0),
+    (result.second, needs.1),
+    (result.third, needs.2),
+  ] {
+    batch.assigned == need.now and batch.expected_later == need.later
+  }
+
   claim result.holds_as_chosen(holds_leftovers)
 
-  (after_first, after_second) = if holds_leftovers { (needs.1 + needs.2, needs.2) } else { (0, 0) }
-  first = Batch(species.tray_size, 0, needs.0, after_first)
-  second = Batch(species.tray_size, first.held_over, needs.1, after_second)
-  third = Batch(species.tray_size, second.held_over, needs.2, 0)
+  first = Batch(species.tray_size, 0, needs.0, holds_leftovers)
+  second = Batch(species.tray_size, first.held_over, needs.1, holds_leftovers)
+  third = Batch(species.tray_size, second.held_over, needs.2, holds_leftovers)
   Purchase { species, first, second, third }
 }
 
