@@ -33,8 +33,9 @@
 }
 
 @media (max-width: 34rem) {
-  .top :global([role="tablist"]) { display: grid; grid-template-columns: repeat(3, 1fr); gap: 0; }
-  .top :global([role="tab"]) { justify-content: center; }
+  .top :global([role="tablist"]) { display: grid; grid-template-columns: repeat(12, 1fr); gap: 0; }
+  .top :global([role="tab"]) { grid-column: span 3; justify-content: center; }
+  .top :global([role="tab"]:nth-of-type(n + 5)) { grid-column: span 4; }
 }
 
 @media (max-width: 23rem) {

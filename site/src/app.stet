@@ -8,6 +8,7 @@ import ./state
 import ./views/budget_sheet { BudgetSheet }
 import ./views/catalogue { Catalogue }
 import ./views/drop_off { DropOff }
+import ./views/losses_sheet { LossesSheet }
 import ./views/nursery_sheet { NurserySheet }
 import ./views/plan_menu { PlanDialogs, PlanMenu }
 import ./views/rates_form { RatesForm }
@@ -55,6 +56,7 @@ view Page() {
           :site => <Site/>
           :species => <Catalogue/>
           :rates => <RatesForm/>
+          :losses => <LossesSheet/>
           :nursery => <NurserySheet/>
           :drop_off => <DropOff/>
           :budget => <BudgetSheet/>

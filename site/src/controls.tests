@@ -3,11 +3,11 @@
 import json { Json }
 import test_tabs { BrowserTab, css, open_tab }
 import ./page_helpers { enter }
-import ./rules/area { Area }
+import ./rules/area { Area, Dead }
 import ./rules/fixtures { bank, edge, mahoe, manuka, sedge }
 import ./rules/plan { Plan }
 import ./rules/rates { Rates }
-import ./rules/species { Ground, Species }
+import ./rules/species { Counting, Ground, Species }
 import ./rules/starters
 
 with test_tabs
@@ -19,6 +19,13 @@ data Stored is Json {
   holds_leftovers: Bool,
   areas: List<Area>,
   catalogue: List<Species>,
+}
+
+const first_count: (Int, Counting, Dead) = (manuka.id, :before_second, 3)
+const second_count: (Int, Counting, Dead) = (mahoe.id, :before_third, 4)
+
+fn counts(entries: [(Int, Counting, Dead)]) -> Map<(Int, Counting), Dead> {
+  Map.of(entries, it => ((it.0, it.1), it.2))
 }
 
 // No figure is a default, and every switch is as `is_on` says. So a slip that resets something, or
@@ -48,6 +55,7 @@ fn start_with(is_on: Bool) -> Stored {
       has_guards: is_on,
       has_mulch: is_on,
       is_sheltered: is_on,
+      counts: counts([first_count, second_count]),
     }),
     catalogue: [
       sedge,
@@ -135,6 +143,7 @@ test "adding, duplicating or removing an area leaves the rest of the plan as it 
     ..start.areas[1],
     id: 3,
     name: "Bank (copy)",
+    counts: none,
   }))
 
   trial.click("Add wet area", it => it.areas.push(Area {
@@ -197,7 +206,21 @@ test "each control in the species form changes only what it names" {
   trial.click("Remove species", it => {
     _ = it.catalogue.remove(2)
     it.areas[1].mix = fixtures.mix([(manuka, 70)])
+    for edit area in it.areas { area.counts = counts([first_count]) }
   })
+}
+
+test "each count changes only what it names" {
+  set_time_limit(2m)
+  trial = open_trial(start_with(each(false, true)), "Losses")
+  trial.enter("Dead Mānuka in Bank", "7", it => it.areas[1].counts =
+    counts([(manuka.id, :before_second, 7), second_count]))
+  trial.enter("Dead Mānuka in Bank", "", it => it.areas[1].counts = counts([second_count]))
+  trial.tab.click("Before year 3")
+  trial.expect_fields("#tally-2", 2)
+  trial.enter("Dead Mānuka in Bank", "0", it => it.areas[1].counts =
+    counts([first_count, second_count, (manuka.id, :before_third, 0)]))
+  trial.enter("Dead Māhoe in Bank", "", it => it.areas[1].counts = counts([first_count]))
 }
 
 test "each rate, and each setting of the whole plan, changes only what it names" {

@@ -34,6 +34,13 @@ pub fn enter(tab: BrowserTab, field: Str, text: Str) {
   tab.press("enter")
 }
 
+// Enters a count for the example's Upper bank, and stays on Losses.
+pub fn count_dead(tab: BrowserTab, species: Str, before_year: Int, typed: Str) {
+  tab.click("Losses")
+  tab.click("Before year {before_year}")
+  enter(tab, "Dead {species} in Upper bank", typed)
+}
+
 pub fn saved_plan(tab: BrowserTab) -> Plan {
   json.try_decode<Plan>(tab.stored(:unsent, "plan") else "") else panic("a plan has been saved")
 }

@@ -1,9 +1,10 @@
-// Which part of the plan is showing. The first three are filled in, and the rest are handed over.
+// Which part of the plan is showing. The first four are filled in, and the rest are handed over.
 
 pub table Screen | label: Str {
   site           | "Site"
   species        | "Species"
   rates          | "Rates"
+  losses | "Losses"
   nursery        | "Nursery order"
   drop_off       | "Drop-off lists"
   budget         | "Budget"

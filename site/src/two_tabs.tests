@@ -54,6 +54,7 @@ const controls: List<(Text, Action)> = [
   ("Species", :click("Sedge suits dry ground")),
   ("Species", :enter("Price of Sedge", "9")),
   ("Rates", :enter("Delivery", "9")),
+  ("Losses", :enter("Dead Sedge in Edge", "9")),
   ("Nursery order", :click("Hold leftovers for later years")),
 ]
 

@@ -1,5 +1,6 @@
 // Reads a number as someone would copy it from a price list or a map.
 import json { Json }
+import ../rules/area { Dead }
 
 pub data Refused { reason: Text }
 
@@ -7,6 +8,23 @@ pub data Refused { reason: Text }
 pub fn read_number<T: Json + Owned>(typed: Str) -> T {
   digits = plain_digits(typed) else fail Refused { reason: "must be a number, such as 12 or 1.5" }
   json.decode<T>(digits) catch problem { fail Refused { reason: "{problem.reason}" } }
+}
+
+pub type BadCount = too_many | not_a_count
+
+// Reads a count of the dead, which is none if it's left blank.
+pub fn read_count(typed: Str, planted: Int) -> Dead? {
+  claim if succeeds and result is some(dead) { dead <= planted }
+
+  if typed.is_blank() { return none }
+
+  // Losses are a percentage elsewhere on the page, so 60% mustn't be taken for 60 plants.
+  if typed.has('%') or typed.has('$') { fail BadCount.not_a_count }
+
+  // A number that's too large for an Int is still too many.
+  size = read_number<F64>(typed) catch _ { fail BadCount.not_a_count }
+  if size >= F64(planted + 1) { fail BadCount.too_many }
+  read_number<Dead>(typed) catch _ { fail BadCount.not_a_count }
 }
 
 // Takes off a dollar or percent sign, and any commas between thousands. Other commas are refused,

@@ -13,3 +13,13 @@ expect outcome<Spacing>("0") == "must be from 0.2 to 10 metres"
 expect outcome<Price>("$3.10") == "3.10"
 expect outcome<Price>("3.105") == "must have at most 2 digits after the point"
 expect outcome<Price>(each("1,5", "0,500", "", "lots")) == "must be a number, such as 12 or 1.5"
+
+fn count_outcome(typed: Str) -> Text {
+  dead = read_count(typed, 1200) catch refused { return refused.name }
+  dead.map(it => "{it}") else "uncounted"
+}
+
+expect count_outcome(each("", "  ")) == "uncounted"
+expect count_outcome("0") == "0" and count_outcome(" 1,200 ") == "1200"
+expect count_outcome(each("1201", "99999999999999999999999")) == "too_many"
+expect count_outcome(each("2.5", "-1", "1,5", "lots", "60%", "$6", "NaN")) == "not_a_count"

@@ -1,0 +1,29 @@
+// Sets what was counted dead in an area beside what was planted there.
+import ./area { Area, Dead }
+import ./order { Order }
+import ./planting { Planting }
+import ./species { Counting, Species }
+
+// One species' row. `planted` is its spots that were planted in the years before the counting.
+pub data Loss { species: Species, planted: Int, expected: Int, counted: Dead? }
+  where planted >= 0
+
+pub data Tally { area: Area, counting: Counting, rows: List<Loss> }
+
+// `planting` is none if the area is left unplanted.
+fn loss_of(species: Species, area: Area, planting: Planting?, counting: Counting) -> Loss {
+  allocation = planting?.allocation_of(species.id)
+  Loss {
+    species,
+    planted: allocation?.planted_before(counting.year) else 0,
+    expected: allocation?.expected_losses(counting) else 0,
+    counted: area.dead(species.id, counting),
+  }
+}
+
+// A species that has a count keeps its row, even if none of it is planted any more.
+pub fn Tally.new(order: Order, area: Area, counting: Counting) -> Tally {
+  planting = order.planting_of(area.id)
+  losses = order.purchases.map(it => loss_of(it.species, area, planting, counting))
+  Tally { area, counting, rows: losses.filter(it => it.planted > 0 or it.counted is not none) }
+}
