@@ -23,6 +23,8 @@ pub fn open_file(tab: BrowserTab, contents: [u8]) {
 // The cost, the plants and the hours at the top of the page.
 pub fn headline(tab: BrowserTab) -> List<Text> { tab.texts(css(".figures dt + dd")) }
 
+pub fn top_warnings(tab: BrowserTab) -> List<Text> { tab.texts(css(".top .alert")) }
+
 // The rows of the table inside the element with this id, with a bar between their cells.
 pub fn rows(tab: BrowserTab, id: Str) -> List<Text> {
   width = tab.count(css("#{id} thead th"))

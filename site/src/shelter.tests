@@ -1,6 +1,6 @@
 // An area that's short of shelter is named wherever a crew or a funder will look.
 import test_tabs { BrowserTab, css, wait }
-import ./page_helpers { enter, headline, open_plan, rows }
+import ./page_helpers { enter, headline, open_plan, rows, top_warnings }
 import ./rules/area { Area, Parts }
 import ./rules/starters
 import ./screens { Screen }
@@ -18,8 +18,6 @@ fn open_gully(parts: [(Str, Parts)]) -> BrowserTab {
   plan.add_area(Area { ..starters.new_area(:dry, plan), name: "Gully", mix })
   open_plan(plan)
 }
-
-fn top_warnings(tab: BrowserTab) -> List<Text> { tab.texts(css(".top .alert")) }
 
 const no_shelter = "Gully may have too little shelter: year 1 has 0 tall plants to shelter 88."
 

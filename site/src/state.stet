@@ -6,6 +6,7 @@ import ./rules/area { Area }
 import ./rules/plan { Plan }
 import ./rules/species { Species }
 import ./rules/starters
+import ./rules/tally
 
 var history = History<Plan>.new(max_steps: 200)
 
@@ -22,6 +23,7 @@ live store =
 
 pub live plan = @store.value
 pub live order = @plan.order()
+pub live counted = tally.counted(@order, @plan.areas)
 pub live is_example = @plan.name == starters.example_plan().name
 pub live is_unreadable = @store.is_unreadable or (@store.found is none and @earlier.is_unreadable)
 pub live can_undo = @history.can_undo()

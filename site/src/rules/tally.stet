@@ -27,3 +27,17 @@ pub fn Tally.new(order: Order, area: Area, counting: Counting) -> Tally {
   losses = order.purchases.map(it => loss_of(it.species, area, planting, counting))
   Tally { area, counting, rows: losses.filter(it => it.planted > 0 or it.counted is not none) }
 }
+
+// The tallies that have a count, area by area.
+pub fn counted(order: Order, areas: [Area]) -> List<Tally> {
+  areas
+    .filter(it => it.counts is not none)
+    .flat_map(area => Counting.all.map(counting => Tally(order, area, counting)))
+    .filter(tally => tally.rows.any(it => it.counted is not none))
+}
+
+// Returns the count if an edit has since left it above the number planted.
+pub fn Loss.overcount(self) -> Dead? {
+  dead = try @counted
+  if dead > @planted { dead } else { none }
+}

@@ -81,4 +81,12 @@ pub view Warnings() {
   for planting in state.order.plantings key planting.area.id {
     <ShelterWarning planting={planting} role="alert"/>
   }
+  for tally in state.counted key (tally.area.id, tally.counting) {
+    for row in tally.rows key row.species.id {
+      dead = row.overcount() else continue
+      <p class="alert warning" role="alert">
+        "{tally.area.name} has {dead.with_commas()} {row.species.name} counted dead before year {tally.counting.year.number}, but only {row.planted.with_commas()} planted."
+      </p>
+    }
+  }
 }
