@@ -276,6 +276,20 @@ test "holding leftovers saves what the model does, and never costs more" (
   expect plan.saving_from_leftovers() >= 0
 }
 
+test "the cost without counts is the model's, with none" (
+  catalogue: [DrawnSpecies; 4],
+  areas: [DrawnArea; 3],
+  holds_leftovers: Bool,
+  rates: Rates,
+) {
+  var plan = plan_of(catalogue, areas)
+  plan.holds_leftovers = holds_leftovers
+  plan.rates = rates
+  uncounted = areas.map(it => DrawnArea { ..it, dead: [[none; 2]; 4] })
+  years = used_by_year(catalogue, uncounted, holds_leftovers, rates)
+  expect plan.cost_without_counts() == years.sum(it => it.costs(rates).total)
+}
+
 test "a count never changes an earlier year" (
   catalogue: [DrawnSpecies; 4],
   areas: [DrawnArea; 3],

@@ -41,3 +41,14 @@ pub fn Loss.overcount(self) -> Dead? {
   dead = try @counted
   if dead > @planted { dead } else { none }
 }
+
+// The counted species' plants. A count above the number planted takes only those.
+pub data Survival { alive: Int, planted: Int }
+
+// Returns none if no counted species was planted.
+pub fn Tally.survival(self) -> Survival? {
+  planted = @rows.sum(it => if it.counted is none { 0 } else { it.planted })
+  dead = @rows.sum(it => if it.counted is some(number) { min(number, it.planted) } else { 0 })
+  if planted == 0 { return none }
+  Survival { alive: planted - dead, planted }
+}

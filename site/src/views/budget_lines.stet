@@ -4,7 +4,8 @@ import ../rules/budget
 import ../rules/order { Order }
 import ../rules/rates { Rates }
 import ../rules/species { Nzd, Year }
-import ./words { dollars }
+import ../rules/tally { Tally }
+import ./words { dollars, percent }
 
 pub type Weight = item | sum | grand_total
 
@@ -89,4 +90,22 @@ pub fn work_lines(order: Order, rates: Rates) -> List<Line> {
     count_line("Planting days, for a crew of {rates.crew_size}", years.map(it => it.planting_days)),
     money_line("Value in kind, at {dollars(rates.hour_value)} an hour", years.map(it => it.value)),
   ]
+}
+
+pub fn effect_of_counts(cost: Nzd, without_counts: Nzd) -> Text {
+  effect = if cost > without_counts {
+    "add {dollars(cost - without_counts)}"
+  } else if cost < without_counts {
+    "save {dollars(without_counts - cost)}"
+  } else {
+    "change nothing"
+  }
+
+  "Without the counts, this plan costs {dollars(without_counts)}. They {effect}."
+}
+
+pub fn survival_line(tally: Tally) -> Text? {
+  survival = try tally.survival()
+  (alive, planted) = (survival.alive, survival.planted)
+  "{tally.area.name} before year {tally.counting.year.number}: {alive.with_commas()} of {planted.with_commas()} counted plants alive ({percent(alive, planted)})."
 }

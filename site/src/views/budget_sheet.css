@@ -2,6 +2,7 @@
 .lines :global(th:not(:first-child)) { width: 15%; }
 .lines :global(th:first-child) { color: var(--foreground); font: 700 1.15rem var(--font-heading); }
 .lines :global(td:last-child) { font-weight: 600; }
-.lines, .assumptions { break-inside: avoid; }
+.lines, .counts, .assumptions { break-inside: avoid; }
 
-.assumptions ul { margin: 0.5rem 0 0; padding-left: 1.25rem; line-height: 1.7; }
+.counts p { margin: 0.5rem 0 0; }
+.counts ul, .assumptions ul { margin: 0.5rem 0 0; padding-left: 1.25rem; line-height: 1.7; }

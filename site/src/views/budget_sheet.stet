@@ -1,6 +1,7 @@
 // The three-year cost, as it goes to the funder.
 import icons { Icon }
 import extra/data_table
+import ../rules/budget
 import ../state
 import ./budget_lines { Line }
 
@@ -20,6 +21,7 @@ pub view BudgetSheet() {
     <Lines id="costs" title="Cost" lines={budget_lines.cost_lines(order, rates)}/>
     <Lines id="quantities" title="What it buys" lines={budget_lines.quantity_lines(order, rates)}/>
     <Lines id="work" title="What volunteers give" lines={budget_lines.work_lines(order, rates)}/>
+    if not state.counted.is_empty() { <Counts/> }
     <Assumptions/>
   </section>
 }
@@ -46,6 +48,20 @@ view Lines(id: HtmlName, title: Str, lines: List<Line>) {
   </div>
 }
 
+view Counts() {
+  cost = budget.three_year_cost(state.order, state.plan.rates)
+
+  <section class="counts">
+    <h3>"What the counts show"</h3>
+    <p>{budget_lines.effect_of_counts(cost, state.plan.cost_without_counts())}</p>
+    <ul>
+      for at, line in state.counted.filter_map(budget_lines.survival_line) key at {
+        <li>{line}</li>
+      }
+    </ul>
+  </section>
+}
+
 view Assumptions() {
   <section class="assumptions">
     <h3>"What this assumes"</h3>
@@ -57,6 +73,9 @@ view Assumptions() {
           ": {area.square_metres.with_commas()} m² of {area.ground.name} ground, planted "
           "{area.spacing} m apart, where {area.loss_percent}% of each year's plants are lost."
         </li>
+      }
+      if not state.counted.is_empty() {
+        <li>"Where the dead have been counted, the count takes the place of that percentage."</li>
       }
       <li>
         "Losses are replaced the next winter, in the same guards. Those after year 3 aren't costed."

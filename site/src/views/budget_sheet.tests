@@ -1,5 +1,5 @@
-import test_tabs { css }
-import ../page_helpers { headline, open_small_plan, rows }
+import test_tabs { BrowserTab, css, open_tab }
+import ../page_helpers { count_dead, enter, headline, open_small_plan, rows }
 
 with test_tabs
 
@@ -52,4 +52,61 @@ test "each year's plants still add up when leftovers are held" {
     "Plants ordered | 176 | 60 | 0 | 236",
   ]
   expect tab.has_text(css(".assumptions"), "all of them survive")
+}
+
+fn count_lines(tab: BrowserTab) -> List<Text> {
+  tab.click("Budget")
+  tab.texts(css(".counts :is(p, li)"))
+}
+
+test "the budget says what the counts add or save, and how many of those counted are alive" {
+  tab = open_tab("/")
+  expect count_lines(tab) == []
+  at_first = tab.texts(css("main"))
+  count_dead(tab, "Mānuka", 2, "60")
+  expect count_lines(tab) == [
+    "Without the counts, this plan costs $8,491.87. They add $160.73.",
+    "Upper bank before year 2: 40 of 100 counted plants alive (40%).",
+  ]
+  count_dead(tab, "Kōwhai", 2, "0")
+  expect count_lines(tab)[1..]
+    == ["Upper bank before year 2: 80 of 140 counted plants alive (57%)."]
+  count_dead(tab, "Mānuka", 2, "")
+  expect count_lines(tab) == [
+    "Without the counts, this plan costs $8,491.87. They save $157.34.",
+    "Upper bank before year 2: 40 of 40 counted plants alive (100%).",
+  ]
+  count_dead(tab, "Kōwhai", 2, "")
+  expect count_lines(tab) == [] and tab.texts(css("main")) == at_first
+}
+
+test "each area and counting has its own survival, and a half percent goes up" {
+  tab = open_tab("/")
+  count_dead(tab, "Kōwhai", 3, "39")
+  enter(tab, "Dead Pūrei in Stream edge", "44")
+  count_dead(tab, "Karamū", 2, "70")
+  expect count_lines(tab)[1..] == [
+    "Stream edge before year 3: 100 of 144 counted plants alive (69%).",
+    "Upper bank before year 2: 10 of 80 counted plants alive (13%).",
+    "Upper bank before year 3: 1 of 40 counted plants alive (3%).",
+  ]
+}
+
+test "the dead are never more than those planted, and there's no survival of none" {
+  tab = open_tab("/")
+  count_dead(tab, "Mānuka", 2, "60")
+  for label in ["Site", "Edit Upper bank"] { tab.click(label) }
+  enter(tab, "Size", "450")
+  expect count_lines(tab)[1..] == ["Upper bank before year 2: 0 of 50 counted plants alive (0%)."]
+  tab.click("Site")
+  enter(tab, "Size", "900")
+  tab.click("Take Mānuka out of the mix")
+  expect count_lines(tab) == ["Without the counts, this plan costs $8,436.81. They change nothing."]
+}
+
+test "the cost without the counts still holds its leftovers" {
+  tab = open_tab("/")
+  for label in ["Nursery order", "Hold leftovers for later years"] { tab.click(label) }
+  count_dead(tab, "Mānuka", 2, "40")
+  expect count_lines(tab)[0] == "Without the counts, this plan costs $7,035.63. They add $147.44."
 }

@@ -9,7 +9,7 @@ pub fn count(number: Int, one: Str, many: Str) -> Text {
   "{number.with_commas()} {if number == 1 { one } else { many }}"
 }
 
-// To the nearest whole number.
+// To the nearest whole number, with halves going up.
 pub fn percent(part: Int, whole: Int) -> Text {
   if whole == 0 { "0%" } else { "{(part * 100 + whole / 2) / whole}%" }
 }
@@ -33,3 +33,6 @@ pub fn trays_and_loose(plants: Int, tray_size: TraySize) -> Text {
 expect hours_and_minutes(45) == "45 min" and trays_and_loose(48, 24) == "2 trays"
 expect dollars(1234567.05) == "$1,234,567.05"
 expect count(1, "tray", "trays") == "1 tray" and count(1200, "tray", "trays") == "1,200 trays"
+
+expect [percent(1, 8), percent(1, 200), percent(1, 201), percent(2, 3)]
+  == ["13%", "1%", "0%", "67%"]
