@@ -170,7 +170,8 @@ fn tally(title: Str, rows: [OrderRow], plan: Plan, column: fn(OrderRow) -> Int) 
   ]
   for row in rows.filter(it => column(it) > 0) {
     species = species_called(plan, row.species)
-    grounds = species.grounds.map(it => "{it.name}").join(" or ")
+    names = species.grounds.map(it => "{it.name}")
+    grounds = if names.size == 3 { "any" } else { names.join(" or ") }
     lines.push("{column(row).with_commas()} {species.name} for {grounds} ground")
   }
 

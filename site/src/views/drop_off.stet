@@ -2,7 +2,7 @@
 import icons { Icon }
 import extra/data_table
 import ../rules/planting { Allocation, Planting }
-import ../rules/species { Species, Year }
+import ../rules/species { Ground, Species, Year }
 import ../rules/supplies
 import ../state
 import ./marks { GroundIcon, SpeciesName }
@@ -123,6 +123,11 @@ view Leftovers() {
   </article>
 }
 
+fn grounds_of(species: Species) -> Text {
+  if Ground.all.all(it => species.suits(it)) { return "any" }
+  species.grounds.map(it => "{it.name}").join(" or ")
+}
+
 // Each species' grounds are named, so that nobody uses up a leftover in the wrong place.
 view Tally(id: HtmlName, title: Str, counts: List<(Species, Int)>) {
   <div id={id} class="tally">
@@ -132,9 +137,7 @@ view Tally(id: HtmlName, title: Str, counts: List<(Species, Int)>) {
         <li>
           <b>{plants.with_commas()}</b>
           " {species.name} "
-          <small class="muted">
-            "for {species.grounds.map(it => "{it.name}").join(" or ")} ground"
-          </small>
+          <small class="muted">"for {grounds_of(species)} ground"</small>
         </li>
       }
     </ul>

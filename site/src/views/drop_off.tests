@@ -14,7 +14,7 @@ test "the first year's lists leave spots open for the species that needs shelter
   expect tab.texts(css(".waiting"))
     == ["Leave 26 spots open for Māhoe, which goes in once there's shelter, in year 2."]
   expect tab.texts(css("#spare :is(h4, li)"))
-    == ["Spare: 14 plants", "13 Sedge for wet ground", "1 Mānuka for wet or dry or exposed ground"]
+    == ["Spare: 14 plants", "13 Sedge for wet ground", "1 Mānuka for any ground"]
 }
 
 test "the second year brings the delayed species and the replacements" {
@@ -52,4 +52,13 @@ test "spots for a third-year species are left open in both of the years before" 
   expect tab.count(css(".waiting")) == 0
   expect rows(tab, "docket-2").last()
     == "Tītoki Alectryon excelsus | 20 | 1 tray + 8 | New, guarded"
+}
+
+test "a spare's grounds are named, unless it suits them all" {
+  tab = open_tab("/")
+  tab.click("Drop-off lists")
+  tab.click("Year 2")
+  spares = tab.texts(css("#spare li"))
+  expect spares.has("5 Harakeke for any ground")
+    and spares.has("28 Kānuka for dry or exposed ground")
 }
