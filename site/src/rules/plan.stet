@@ -84,6 +84,14 @@ pub Plan is StandIn {
 
 pub fn Plan.new(name: Str) -> Plan { Plan { name, areas: [], catalogue: [] } }
 
+// A plan with just this one's species and rates.
+pub fn Plan.next(self, name: Str) -> Plan {
+  claim result.catalogue == @catalogue and result.rates == @rates
+  claim result.name == name and result.areas.is_empty() and not result.holds_leftovers
+
+  Plan { name, rates: @rates, areas: [], catalogue: @catalogue }
+}
+
 pub fn Plan.order(self) -> Order {
   // An Order keeps the brief's rules for its own copies of the areas and species. These say that
   // those are the plan's, just as they were entered and marked.

@@ -53,14 +53,7 @@ pub view PlanDialogs() {
   asked = @question else return
 
   match asked {
-    :name_for_new => <NameDialog
-      title="New plan"
-      first_name=""
-      button="Start"
-      on.name={replace_with(starters.empty_plan(value))}
-    >
-      <ReplaceWarning/>
-    </NameDialog>
+    :name_for_new => <NewPlanDialog/>
     :new_name(old_name) => <NameDialog
       title="Rename the plan"
       first_name={old_name}
@@ -94,6 +87,19 @@ view NameDialog(title: Str, first_name: Str, button: Str, on.name: Text, childre
       </footer>
     </form>
   </dialog.Dialog>
+}
+
+view NewPlanDialog() {
+  var keeps_figures = true
+
+  fn start(name: Str) {
+    replace_with(if @keeps_figures { state.plan.next(name) } else { starters.empty_plan(name) })
+  }
+
+  <NameDialog title="New plan" first_name="" button="Start" on.name={start(value)}>
+    <label><input type="checkbox" checked={edit @keeps_figures}/>"Keep my species and rates"</label>
+    <ReplaceWarning/>
+  </NameDialog>
 }
 
 view ExampleDialog() {

@@ -1,6 +1,7 @@
 import test_tabs { BrowserTab, css, open_tab, role }
-import ../page_helpers { enter, headline, open_file, open_small_plan, saved_plan }
+import ../page_helpers { count_dead, enter, headline, open_file, open_small_plan, saved_plan }
 import ../rules/fixtures
+import ../rules/starters
 
 with test_tabs
 
@@ -13,6 +14,46 @@ test "a visitor can leave the example and get a figure of her own" {
   tab.click("Add wet area")
   expect tab.is_visible("200 planting spots on 200 m²")
   expect not tab.is_visible("Start your own plan")
+}
+
+const keep_box = "Keep my species and rates"
+
+// The example with two prices changed, its leftovers held and a count, and then the question.
+fn ask_for_new_plan_after_edits() -> BrowserTab {
+  tab = open_tab("/")
+  tab.click("Species")
+  enter(tab, "Price of Māhoe", "$4.10")
+  tab.click("Rates")
+  enter(tab, "Delivery", "90")
+  count_dead(tab, "Mānuka", 2, "60")
+  for label in ["Nursery order", "Hold leftovers for later years", "Plan", "New plan…"] {
+    tab.click(label)
+  }
+
+  tab
+}
+
+test "a new plan keeps her species and rates, and nothing else" {
+  tab = ask_for_new_plan_after_edits()
+  expect tab.is_checked(keep_box)
+  enter(tab, "Site or project name", "Next")
+  var expected = starters.empty_plan("Next")
+  expected.rates.delivery_price = 90
+  expected.change_species(14, it => it.price = 4.10)
+  expect saved_plan(tab) == expected and expected.catalogue[13].name == "Māhoe"
+}
+
+test "with the box unticked it has the starting figures, and the box is ticked next time" {
+  tab = ask_for_new_plan_after_edits()
+  tab.click(keep_box)
+  enter(tab, "Site or project name", "Next")
+  expect saved_plan(tab) == starters.empty_plan("Next")
+  tab.click("Species")
+  expect tab.value("Price of Māhoe") == "4.60"
+  tab.click("Rates")
+  expect tab.value("Delivery") == "120.00"
+  for label in ["Plan", "New plan…"] { tab.click(label) }
+  expect tab.is_checked(keep_box)
 }
 
 test "a plan is saved to a file, and opened in another browser" {
