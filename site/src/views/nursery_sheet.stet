@@ -85,7 +85,19 @@ view YearOrder(year: Year) {
         }
       }
     </data_table.Table>
+    if state.order.trays(year) > 0 { <TrayKey/> }
   </section>
+}
+
+// Each year has its own, since it may be printed on a page by itself.
+view TrayKey() {
+  <p class="key wide-only">
+    <b>"Last tray: "</b>
+    <span><i></i>"solid is assigned"</span>
+    if state.plan.holds_leftovers { ", " <span><i class="held"></i>"pale is held over"</span> }
+    ", "
+    <span><i class="spare"></i>"hollow is spare"</span>
+  </p>
 }
 
 view Cell(purchase: Purchase, year: Year, field: Str) {

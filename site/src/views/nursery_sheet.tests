@@ -35,6 +35,20 @@ test "holding leftovers saves what the page said it would" {
   expect tab.count(css("#order-2 circle.held")) == 10
 }
 
+test "each year that has dots has their key, on paper too" {
+  tab = open_small_plan()
+  tab.click("Nursery order")
+  expect tab.texts(css(".key"))
+    == List.filled(3, Text("Last tray: solid is assigned, hollow is spare"))
+  tab.click("Hold leftovers for later years")
+
+  // This is the width of A4, less its margins. Year 3 now buys no trays.
+  tab.resize(688, 1000)
+  tab.set_printing(true)
+  key = "Last tray: solid is assigned, pale is held over, hollow is spare"
+  expect tab.texts(css(".key")) == [key, key] and tab.texts(css("#order-1 th")).has("Last tray")
+}
+
 test "the spreadsheet has the same order" {
   tab = open_small_plan()
   tab.click("Nursery order")
