@@ -14,6 +14,8 @@
 @media screen {
   html, body, .top { background: light-dark(#f6f4ec, #110f0d); }
 
+  .print-only { display: none; }
+
   /* A control that gets the focus isn't left under the figures that stay at the top. */
   .panel :is(input, select, button) { scroll-margin-top: 14rem; }
 }

@@ -24,6 +24,9 @@ const commands = [
 
 var listener = shortcuts.Listener()
 
+// One year's order is printed for the nursery, which isn't shown the funder's figures.
+live is_for_nursery = screens.current == :nursery and nursery_sheet.chosen_year is not none
+
 fn press(key: KeyEvent) {
   command = @listener.press(key, commands) else return
   match command {
@@ -37,7 +40,7 @@ view Page() {
     <Bar/>
     <main>
       <div class="top">
-        <Summary/>
+        <Summary prints_figures={not @is_for_nursery}/>
         <tabs.Tabs
           id="screens"
           class="screen-only"

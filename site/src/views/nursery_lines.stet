@@ -26,14 +26,29 @@ pub fn purchases_in(order: Order, year: Year) -> List<Purchase> {
   order.purchases.filter(it => it.batch(year).ordered + it.batch(year).in_hand > 0)
 }
 
-pub fn spreadsheet(order: Order) -> Text {
+// One year's order goes to the nursery, which has no use for a row with no trays.
+pub fn bought_in(order: Order, year: Year) -> List<Purchase> {
+  claim result == order.purchases.filter(it => it.batch(year).trays != 0)
+
+  // So the nursery is asked for all that the budget pays for.
+  claim result.sum(it => it.batch(year).trays) == order.trays(year)
+  claim result.sum(it => it.batch(year).ordered) == order.ordered(year)
+  claim result.sum(it => it.cost(year)) == order.purchases.sum(it => it.cost(year))
+
+  order.purchases.filter(it => it.batch(year).trays > 0)
+}
+
+// It has all the years if `chosen` is none.
+pub fn spreadsheet(order: Order, chosen: Year?) -> Text {
   var sheet = csv.Writer.for_people(',')
   sheet.write_row([
     "Year", "Species", "Botanical name", "Trays", "Plants in a tray", "Ordered", "From last year",
     "Assigned", "Held over", "Spare", "Price each (NZD excl. GST)", "Cost (NZD excl. GST)",
   ])
   for year in Year.all {
-    for purchase in purchases_in(order, year) {
+    if chosen is not none and chosen != year { continue }
+    purchases = if chosen is none { purchases_in(order, year) } else { bought_in(order, year) }
+    for purchase in purchases {
       (species, batch) = (purchase.species, purchase.batch(year))
       sheet.write_row([
         "{year.number}", species.name, species.botanical_name, "{batch.trays}", "{batch.tray_size}",

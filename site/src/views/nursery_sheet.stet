@@ -11,17 +11,33 @@ import ./nursery_lines
 import ./tables { number_column, positions, text_column, whole_table }
 import ./words { count, dollars }
 
+// It's none for all the years.
+pub var chosen_year: Year? = none
+
 pub view NurserySheet() {
+  live for_year = if @chosen_year is some(year) { " for year {year.number}" } else { "" }
+
   fn download() {
-    Files.download(File([nursery_lines.spreadsheet(state.order)], "{state.plan.name} order.csv"))
+    text = nursery_lines.spreadsheet(state.order, @chosen_year)
+    Files.download(File([text], "{state.plan.name} order{@for_year}.csv"))
   }
 
   <section class="sheet">
     <header class="sheet-head">
       <hgroup>
-        <h2>"Nursery order"</h2>
+        <h2>"Nursery order{@for_year}"</h2>
         <p>"All the areas' plants, pooled into whole trays. Prices exclude GST."</p>
       </hgroup>
+      <div class="segmented screen-only" role="group" aria-label="Year">
+        <button aria-pressed={@chosen_year is none} on.click={@chosen_year = none}>
+          "All years"
+        </button>
+        for year in Year.all {
+          <button aria-pressed={@chosen_year == year} on.click={@chosen_year = year}>
+            "Year {year.number}"
+          </button>
+        }
+      </div>
       <button class="screen-only" on.click={download()}>
         <Icon name={icons.download}/>"Download CSV"
       </button>
@@ -30,7 +46,18 @@ pub view NurserySheet() {
       </button>
     </header>
     <LeftoversSwitch/>
-    for year in Year.all { <YearOrder year={year}/> }
+    if @chosen_year is some(year) {
+      <WholeYear year={year} class="screen-only"/>
+      <YearOrder
+        id="nursery-copy"
+        class="print-only"
+        year={year}
+        purchases={nursery_lines.bought_in(state.order, year)}
+        empty="Nothing to order for year {year.number}."
+      />
+    } else {
+      for year in Year.all { <WholeYear year={year}/> }
+    }
   </section>
 }
 
@@ -47,8 +74,18 @@ view LeftoversSwitch() {
   </div>
 }
 
-view YearOrder(year: Year) {
-  live purchases = nursery_lines.purchases_in(state.order, year)
+view WholeYear(year: Year, ...section) {
+  <YearOrder
+    id="order-{year.number}"
+    year={year}
+    purchases={nursery_lines.purchases_in(state.order, year)}
+    empty="There's nothing to order this year."
+    ...
+  />
+}
+
+// Its totals are of just the rows that it's given.
+view YearOrder(year: Year, purchases: List<Purchase>, empty: Str, ...section) {
   live columns = [
     text_column("species", "Species"),
     number_column("trays", "Trays", cell_class: "card-top"),
@@ -61,26 +98,21 @@ view YearOrder(year: Year) {
     number_column("price", "Each", cell_class: "wide-only"),
     number_column("cost", "Cost", cell_class: "card-top"),
   ]
-  live table =
-    data_table.table(positions(@purchases.size), row => "{row.at}", @columns, whole_table)
+  live table = data_table.table(positions(purchases.size), row => "{row.at}", @columns, whole_table)
 
-  <section id="order-{year.number}" class="year">
+  <section class="year" ...>
     <header>
       <h3>"Year {year.number}"</h3>
       <p>
-        "{count(state.order.trays(year), "tray", "trays")} · "
-        "{count(state.order.ordered(year), "plant", "plants")} · "
-        "{state.order.spare(year).with_commas()} spare · "
-        <b>{dollars(@purchases.sum(it => it.cost(year)))}</b>
+        "{count(purchases.sum(it => it.batch(year).trays), "tray", "trays")} · "
+        "{count(purchases.sum(it => it.batch(year).ordered), "plant", "plants")} · "
+        "{purchases.sum(it => it.batch(year).spare).with_commas()} spare · "
+        <b>{dollars(purchases.sum(it => it.cost(year)))}</b>
       </p>
     </header>
-    <data_table.Table
-      table={@table}
-      label="Order for year {year.number}"
-      empty="There's nothing to order this year."
-    >
+    <data_table.Table table={@table} label="Order for year {year.number}" empty={empty}>
       view cell(row, field) {
-        if @purchases.get(row.at) is some(purchase) {
+        if purchases.get(row.at) is some(purchase) {
           <Cell purchase={purchase} year={year} field={field}/>
         }
       }

@@ -1,5 +1,6 @@
-import test_tabs { css }
-import ../page_helpers { headline, open_plan, open_small_plan, rows }
+import test_tabs { BrowserTab, css, open_tab }
+import ../page_helpers { count_dead, headline, open_plan, open_small_plan, rows, top_warnings }
+import ../rules/area { Area }
 import ../rules/fixtures
 import ../rules/plan { Plan }
 
@@ -92,4 +93,77 @@ test "the spreadsheet names an area that's left out" {
   tab.click("Nursery order")
   tab.click("Download CSV")
   expect tab.downloads()[0].text().contains("This order leaves out Dry area 1")
+}
+
+fn csv_lines(tab: BrowserTab) -> List<Text> {
+  tab.click("Download CSV")
+  download = tab.downloads().last() else panic("the CSV was downloaded")
+  download.text().replace("\"", "").lines().map(line => "{line}")
+}
+
+fn open_held_example() -> BrowserTab {
+  tab = open_tab("/")
+  for label in ["Nursery order", "Hold leftovers for later years"] { tab.click(label) }
+  tab
+}
+
+const bought_in_year_2: List<Text> = [
+  "Harakeke", "Toetoe", "Tī kōuka", "Kānuka", "Akeake", "Māhoe", "Kahikatea", "Tōtara",
+]
+
+test "one year's printout has just the rows with trays, and no headline figures" {
+  tab = open_held_example()
+  expect tab.attribute("All years", "aria-pressed") == "true"
+  tab.click("Year 2")
+  expect tab.texts(css(".year h3")) == ["Year 2"] and tab.texts(css(".names b")).size == 13
+  expect headline(tab)[0] == "$7,035.63"
+  tab.set_printing(true)
+  expect tab.texts(css(".names b")) == bought_in_year_2
+  expect tab.texts(css(".year header p")) == ["15 trays · 264 plants · 93 spare · $1,064.40"]
+  expect tab.texts(css(".summary")) == ["Example: Waiiti Stream"]
+  expect tab.texts(css(".key")).size == 1 and not tab.screen().contains("$7,035.63")
+}
+
+test "every other printout keeps its headline figures" {
+  tab = open_held_example()
+  tab.click("Year 2")
+  tab.click(each("All years", "Budget"))
+  tab.set_printing(true)
+  expect headline(tab)[0] == "$7,035.63" and tab.is_visible("949 planting spots on 1,670 m²")
+}
+
+test "one year's spreadsheet has that year's rows with trays" {
+  tab = open_held_example()
+  all_years = csv_lines(tab)
+  tab.click("Year 2")
+  lines = csv_lines(tab)
+  cells = lines[1..].map(line => line.split(',').list().map(it => "{it}"))
+  expect cells.map(it => copy it[1]) == bought_in_year_2 and cells.all(it => it[0] == "2")
+  expect lines.all(it => all_years.has(it)) and lines[0] == all_years[0]
+  expect tab.downloads()[1].name == "Example: Waiiti Stream order for year 2.csv"
+  tab.click("All years")
+  expect csv_lines(tab) == all_years and all_years.count(it => it.starts_with("2,")) == 13
+}
+
+test "the printout's total leaves out the spares of a row that it doesn't show" {
+  tab = open_held_example()
+  count_dead(tab, "Mānuka", 2, "0")
+  for label in ["Nursery order", "Year 2"] { tab.click(label) }
+  expect tab.texts(css(".year header p")) == ["15 trays · 264 plants · 111 spare · $1,064.40"]
+  tab.set_printing(true)
+  expect tab.texts(css(".year header p")) == ["15 trays · 264 plants · 93 spare · $1,064.40"]
+}
+
+test "a year with no trays says so on paper, and the warnings stay" {
+  var plan = fixtures.gap_year_plan()
+  plan.add_area(Area { ..fixtures.edge(), name: "Swamp" })
+  plan.change_area(1, it => it.set_dead(1, :before_third, 5))
+  tab = open_plan(plan)
+  for label in ["Nursery order", "Year 2"] { tab.click(label) }
+  warnings = top_warnings(tab)
+  expect tab.texts(css(".names b")) == ["Nīkau"] and warnings.size == 3
+  expect csv_lines(tab)[1..] == ["This order leaves out Swamp, which has no suited species."]
+  tab.set_printing(true)
+  expect tab.is_visible("Nothing to order for year 2.") and tab.texts(css(".names b")) == []
+  expect top_warnings(tab) == warnings
 }

@@ -12,7 +12,7 @@ import ./words { count, dollars }
 live cost = budget.three_year_cost(state.order, state.plan.rates)
 live work = Year.all.map(year => budget.work(state.order, year, state.plan.rates))
 
-pub view Summary() {
+pub view Summary(prints_figures: Bool) {
   order = state.order
 
   <header class="summary">
@@ -28,7 +28,7 @@ pub view Summary() {
           <Icon name={icons.pencil}/>
         </button>
       </div>
-      <span class="muted">
+      <span class="muted" class.screen-only={not prints_figures}>
         "{count(order.spots(), "planting spot", "planting spots")} on "
         "{order.square_metres().with_commas()} m²"
       </span>
@@ -38,7 +38,7 @@ pub view Summary() {
         </button>
       }
     </div>
-    <dl class="figures">
+    <dl class="figures" class.screen-only={not prints_figures}>
       <div class="cost">
         <dt>"Three-year cost"</dt>
         <dd>{dollars(@cost)}</dd>
