@@ -39,6 +39,8 @@ pub data YearSheets {
   // The trays, plants, spares and cost in the order's heading.
   order_totals: List<Int>,
   csv: List<OrderRow>,
+  // The CSV of this year alone.
+  own_csv: List<OrderRow>,
   dockets: List<Docket> = [],
   // What's left on the trailer, as a heading and then a line for each species.
   spare: List<Text> = [],
@@ -54,6 +56,7 @@ pub data Sheets {
   costs: BudgetTable,
   quantities: BudgetTable,
   work: BudgetTable,
+  survival: List<Text>,
   headline: Headline,
 }
 
@@ -80,15 +83,17 @@ pub fn BudgetTable.years(self, label: Str) -> List<Int> {
 pub fn read_sheets(tab: BrowserTab) -> Sheets {
   tab.click("Nursery order")
   var alerts: List<List<Text>> = [read_alerts(tab)]
-  tab.click("Download CSV")
-  download = tab.downloads().last() else panic("the CSV was downloaded")
-  lines = csv.rows(download.text(), ',')
+  lines = download_csv(tab)
   var years = List<YearSheets>()
   for year in 1..=3 {
+    tab.click("Year {year}")
+    own_lines = download_csv(tab)
+    tab.click("All years")
     years.push(YearSheets {
       order: table_in(tab, "order-{year}").map(order_row),
       order_totals: figures(tab.texts(css("#order-{year} header p"))[0]),
       csv: lines.filter(it => it[0] == "{year}").map(it => csv_row(by_heading(lines[0], it))),
+      own_csv: own_lines[1..].filter(it => it[0] is "1" | "2" | "3").map(it => csv_row(by_heading(own_lines[0], it))),
     })
   }
 
@@ -115,8 +120,15 @@ pub fn read_sheets(tab: BrowserTab) -> Sheets {
     costs: read_budget_table(tab, "costs"),
     quantities: read_budget_table(tab, "quantities"),
     work: read_budget_table(tab, "work"),
+    survival: tab.texts(css(".counts li")),
     headline: read_headline(tab),
   }
+}
+
+fn download_csv(tab: BrowserTab) -> List<List<Text>> {
+  tab.click("Download CSV")
+  download = tab.downloads().last() else panic("the CSV was downloaded")
+  csv.rows(download.text(), ',')
 }
 
 fn read_alerts(tab: BrowserTab) -> List<Text> { tab.texts(css(".alert:not(.docket > *)")) }

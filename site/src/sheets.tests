@@ -5,9 +5,9 @@ import ./page_helpers { open_plan }
 import ./rules/area { Area }
 import ./rules/fixtures
 import ./rules/plan { Plan }
-import ./rules/random_plans { fixed_seeds, random_plan }
+import ./rules/random_plans { counted_plan, counted_seeds, fixed_seeds, random_plan }
 import ./rules/rates { Rates }
-import ./rules/species { Species }
+import ./rules/species { Counting, Species }
 import ./rules/starters
 import ./sheet_reader { Docket, DocketRow, OpenSpots, OrderRow, Sheets, YearSheets, read_sheets }
 
@@ -51,6 +51,75 @@ fn shelter_warning(first_year: Docket, plan: Plan) -> Text? {
   "{first_year.area} may have too little shelter: year 1 has {plants} to shelter {waiting.with_commas()}."
 }
 
+// A species' rows on an area's list. An area that's left out has none.
+fn listed(year: YearSheets, area: Area, species: Species, plan: Plan) -> List<DocketRow> {
+  year.dockets
+    .filter(it => it.area == area.name)
+    .flat_map(it => it.rows)
+    .filter(it => species_called(plan, it.species) == species)
+}
+
+// What was entered for a species, beside what the area's lists had planted by then.
+data Count { species: Species, dead: Int?, planted: Int }
+
+fn counts_in(sheets: Sheets, plan: Plan, area: Area, counting: Counting) -> List<Count> {
+  plan.catalogue.map(species => Count {
+    species,
+    dead: area.counts?.get((species.id, counting)).map(it => Int(it)),
+    planted: sheets.years[..counting.year.number - 1]
+      .flat_map(it => listed(it, area, species, plan))
+      .sum(it => if it.kind == "Replacements" { 0 } else { it.plants }),
+  })
+}
+
+fn overcount_warnings(sheets: Sheets, plan: Plan) -> List<Text> {
+  var warnings = List<Text>()
+  for area in plan.areas {
+    for counting in Counting.all {
+      for count in counts_in(sheets, plan, area, counting) {
+        dead = count.dead else continue
+        if dead <= count.planted { continue }
+        warnings.push(
+          "{area.name} has {dead.with_commas()} {count.species.name} counted dead before year {counting.year.number}, but only {count.planted.with_commas()} planted."
+        )
+      }
+    }
+  }
+
+  warnings
+}
+
+fn expect_replacements_and_survival_follow_the_counts(sheets: Sheets, plan: Plan) {
+  var survival = List<Text>()
+  for area in plan.areas {
+    for counting in Counting.all {
+      year = counting.year.number
+      var planted = 0, alive = 0
+      for count in counts_in(sheets, plan, area, counting) {
+        year_before = listed(sheets.years[year - 2], area, count.species, plan).sum(it => it.plants)
+        replaced = listed(sheets.years[year - 1], area, count.species, plan)
+          .filter(it => it.kind == "Replacements")
+          .sum(it => it.plants)
+        expect replaced <= count.planted
+        if count.dead is some(dead) {
+          expect replaced == min(dead, count.planted)
+          (planted, alive) = (planted + count.planted, alive + count.planted - replaced)
+        } else {
+          expect replaced == (year_before * area.loss_percent).ceil_div(100)
+        }
+      }
+
+      if planted == 0 { continue }
+      percent = (200 * alive + planted) / (2 * planted)
+      survival.push(
+        "{area.name} before year {year}: {alive.with_commas()} of {planted.with_commas()} counted plants alive ({percent}%)."
+      )
+    }
+  }
+
+  expect sheets.survival == survival
+}
+
 fn expect_each_sheet_warns_of_just_the_areas_at_fault(sheets: Sheets, plan: Plan) {
   left_out = plan.areas
     .filter(it => not is_plantable(it, plan))
@@ -58,7 +127,8 @@ fn expect_each_sheet_warns_of_just_the_areas_at_fault(sheets: Sheets, plan: Plan
       it => "These figures leave out {it.name}, because its mix has no species for {it.ground.name} ground."
     )
   short = sheets.years[0].dockets.filter_map(it => shelter_warning(it, plan))
-  for alerts in sheets.alerts { expect alerts == left_out + short }
+  overcounts = overcount_warnings(sheets, plan)
+  for alerts in sheets.alerts { expect alerts == left_out + short + overcounts }
 }
 
 fn expect_lists_promise_only_the_shelter_that_is_planted(sheets: Sheets, plan: Plan) {
@@ -140,7 +210,7 @@ fn expect_every_plant_is_assigned_or_spare(sheets: Sheets, plan: Plan) {
 }
 
 fn expect_csv_and_headings_match_the_order(year: YearSheets) {
-  expect year.csv == year.order
+  expect year.csv == year.order and year.own_csv == year.order.filter(it => it.trays > 0)
   expect year.order_totals == [
     year.order.sum(it => it.trays),
     year.order.sum(it => it.ordered),
@@ -270,6 +340,7 @@ fn expect_sound_sheets(tab: BrowserTab, plan: Plan) {
   expect_lists_promise_only_the_shelter_that_is_planted(sheets, plan)
   expect_counts_add_up_to_spots(sheets, plan)
   expect_species_suit_their_ground_and_year(sheets, plan)
+  expect_replacements_and_survival_follow_the_counts(sheets, plan)
   expect_every_plant_is_assigned_or_spare(sheets, plan)
   for year in sheets.years {
     expect_csv_and_headings_match_the_order(year)
@@ -301,6 +372,12 @@ test "the sheets agree when nothing is held until year 2" {
 test "the sheets of generated plans keep the rules, and agree" {
   set_time_limit(5m)
   plan = random_plan(each(0..fixed_seeds))
+  expect_sound_sheets(open_plan(plan), plan)
+}
+
+test "the sheets of generated plans with counts keep the rules, and agree" {
+  set_time_limit(5m)
+  plan = counted_plan(each(0..counted_seeds))
   expect_sound_sheets(open_plan(plan), plan)
 }
 

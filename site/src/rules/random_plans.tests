@@ -4,8 +4,9 @@ import random { Rng }
 import ./area { Area, Metres, Parts }
 import ./plan { Plan }
 import ./rates { Rates }
-import ./species { Form, Ground, Nzd, Species, Year }
+import ./species { Counting, Form, Ground, Nzd, Species, Year }
 import ./budget
+import ./tally
 
 // The seeds from 0 up to this are tried on every run.
 pub const fixed_seeds = 40
@@ -95,6 +96,36 @@ pub fn random_plan(seed: Int) -> Plan {
   }
 
   plan
+}
+
+// The seeds from 0 up to this are tried with counts too.
+pub const counted_seeds = 24
+
+// The counts take no notice of what's planted, as if the plan had been edited since.
+pub fn counted_plan(seed: Int) -> Plan {
+  var rng = random.new(1000 + seed), plan = random_plan(seed)
+  for area_id in plan.areas.map(it => it.id) {
+    for species_id in plan.catalogue.map(it => it.id) {
+      for counting in Counting.all {
+        if rng.chance(0.6) { continue }
+        dead = one_of(edit rng, [0, 0, 1, 3, 20, 1200])
+        plan.change_area(area_id, it => it.set_dead(species_id, counting, dead))
+      }
+    }
+  }
+
+  plan
+}
+
+test "the counted seeds reach each of the odd cases" {
+  plans = List.filled_by(counted_seeds, seed => counted_plan(seed))
+  rows = plans.flat_map(it => tally.counted(it.order(), it.areas)).flat_map(it => it.rows)
+  batches =
+    plans.flat_map(it => it.order().purchases).flat_map(it => [it.batch(:second), it.batch(:third)])
+  expect rows.any(it => it.overcount() is not none and it.planted > 0)
+  expect rows.any(it => it.counted == 0 and it.planted == 0)
+  expect rows.any(it => it.counted is some(dead) and it.expected < dead < it.planted)
+  expect batches.any(it => it.trays == 0 and it.spare > 0)
 }
 
 test "the fixed seeds reach each of the odd cases" {
