@@ -4,7 +4,7 @@ pub table Screen | label: Str {
   site           | "Site"
   species        | "Species"
   rates          | "Rates"
-  losses | "Losses"
+  losses         | "Losses"
   nursery        | "Nursery order"
   drop_off       | "Drop-off lists"
   budget         | "Budget"

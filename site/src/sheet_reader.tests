@@ -93,7 +93,9 @@ pub fn read_sheets(tab: BrowserTab) -> Sheets {
       order: table_in(tab, "order-{year}").map(order_row),
       order_totals: figures(tab.texts(css("#order-{year} header p"))[0]),
       csv: lines.filter(it => it[0] == "{year}").map(it => csv_row(by_heading(lines[0], it))),
-      own_csv: own_lines[1..].filter(it => it[0] is "1" | "2" | "3").map(it => csv_row(by_heading(own_lines[0], it))),
+      own_csv: own_lines[1..]
+        .filter(it => it[0] is "1" | "2" | "3")
+        .map(it => csv_row(by_heading(own_lines[0], it))),
     })
   }
 

@@ -53,6 +53,13 @@ pub fn Area.take_out(edit self, species_id: Int) { @mix.retain((id, _) => id != 
 
 // Returns none if the species is uncounted.
 pub fn Area.dead(self, species_id: Int, counting: Counting) -> Dead? {
+  // The claims about replacements go by this, so it has to be just what was entered.
+  claim if @counts is some(counts) {
+    counts.get((species_id, counting)) == result
+  } else {
+    result is none
+  }
+
   (try @counts).get((species_id, counting))
 }
 
@@ -84,6 +91,16 @@ pub fn Area.without_counts(self) -> Area { Area { ..self, counts: none } }
 
 // Forgets a species that's been deleted, whose id another may be given.
 pub fn Area.forget(edit self, species_id: Int) {
+  claim every id: Int {
+    every counting: Counting {
+      if id == species_id {
+        @dead(id, counting) is none
+      } else {
+        @dead(id, counting) == old @dead(id, counting)
+      }
+    }
+  }
+
   @take_out(species_id)
   for counting in Counting.all { @set_dead(species_id, counting, none) }
 }

@@ -143,3 +143,20 @@ pub proof fn every_plant_is_dropped_off_or_spare(order: Order, purchase: Purchas
     == years.sum(year => order.plantings.sum(it => it.listed_of(purchase.species.id, year)))
       + years.sum(year => purchase.batch(year).spare)
 }
+
+// Without counts, a year foresees just what the later ones plant, so it holds what it always did.
+pub proof fn without_counts_every_need_is_foreseen(order: Order, purchase: Purchase) {
+  require order.purchases.has(purchase) and order.plantings.all(it => it.area.counts is none)
+
+  claim purchase.batch(:first).expected_later
+    == purchase.batch(:second).assigned + purchase.batch(:third).assigned
+  claim purchase.batch(:second).expected_later == purchase.batch(:third).assigned
+
+  spec id = purchase.species.id
+  prove every it in order.plantings {
+    it.foreseen_of(id, :first) == it.listed_of(id, :second) + it.listed_of(id, :third)
+      and it.foreseen_of(id, :second) == it.listed_of(id, :third)
+  } by {
+    uncounted_area_is_foreseen(it, id)
+  }
+}

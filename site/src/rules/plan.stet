@@ -115,7 +115,10 @@ pub fn Plan.saving_from_leftovers(self) -> Nzd {
 }
 
 pub fn Plan.cost_without_counts(self) -> Nzd {
-  three_year_cost(Order(@areas.map(it => it.without_counts()), @catalogue, @holds_leftovers), @rates)
+  three_year_cost(
+    Order(@areas.map(it => it.without_counts()), @catalogue, @holds_leftovers),
+    @rates,
+  )
 }
 
 // The first gap from 1 up. A file can have any ids, so there may be none above the largest.

@@ -71,6 +71,9 @@ pub fn Allocation.replacements(self, year: Year) -> Int {
   claim 0 <= result <= @spots
   claim if year.number <= @year.number { result == 0 } else { result == @scheduled(year) }
 
+  // Whatever was counted, nothing is replaced that earlier years' lists didn't bring.
+  claim result <= Year.all.sum(it => if it.number < year.number { @new_plants(it) } else { 0 })
+
   lost = match year {
     :first => 0
     :second => @dead_before_second else @expected_losses(:before_second)

@@ -21,10 +21,14 @@ pub fn read_count(typed: Str, planted: Int) -> Dead? {
   // Losses are a percentage elsewhere on the page, so 60% mustn't be taken for 60 plants.
   if typed.has('%') or typed.has('$') { fail BadCount.not_a_count }
 
-  // A number that's too large for an Int is still too many.
-  size = read_number<F64>(typed) catch _ { fail BadCount.not_a_count }
-  if size >= F64(planted + 1) { fail BadCount.too_many }
-  read_number<Dead>(typed) catch _ { fail BadCount.not_a_count }
+  dead = read_number<Dead>(typed) catch _ {
+    // A number that's too large for an Int is still too many.
+    size = read_number<F64>(typed) catch _ { 0.0 }
+    fail if size > F64(planted) { BadCount.too_many } else { BadCount.not_a_count }
+  }
+
+  if dead > planted { fail BadCount.too_many }
+  dead
 }
 
 // Takes off a dollar or percent sign, and any commas between thousands. Other commas are refused,

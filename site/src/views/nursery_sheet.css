@@ -9,6 +9,6 @@
 .held { opacity: 0.35; }
 .spare { r: 3.4px; fill: none; stroke: var(--input); }
 
-.key { margin: 0.5rem 0 0; color: var(--muted-foreground); font-size: 0.85rem; text-align: right; }
+.key { margin: 0.5rem 0 0; color: var(--muted-foreground); font-size: 0.9em; text-align: right; }
 .key i { display: inline-block; width: 0.65em; height: 0.65em; margin-inline: 0.35em; border-radius: 50%; background: var(--primary-text); }
 .key i.spare { border: 1px solid var(--input); background: none; }

@@ -82,7 +82,10 @@ view AreaSheet(area: Area) {
   <section class="sheet">
     <header class="sheet-head">
       <h2>{area.name}</h2>
-      <button class="ghost screen-only" on.click={add(Area { ..area.without_counts(), name: "{area.name} (copy)" })}>
+      <button
+        class="ghost screen-only"
+        on.click={add(Area { ..area.without_counts(), name: "{area.name} (copy)" })}
+      >
         <Icon name={icons.copy_plus}/>"Duplicate"
       </button>
       <button class="ghost screen-only" on.click={remove(area)}>

@@ -44,3 +44,19 @@ pub proof fn idle_year_orders_nothing(order: Order, year: Year) {
     every it in order.purchases { it.batch(year).ordered == 0 }
   }
 }
+
+proof fn uncounted_area_is_foreseen(planting: Planting, id: Int) {
+  require planting.area.counts is none
+  claim planting.foreseen_of(id, :first)
+    == planting.listed_of(id, :second) + planting.listed_of(id, :third)
+  claim planting.foreseen_of(id, :second) == planting.listed_of(id, :third)
+
+  prove every it in planting.allocations {
+    it.dead_before_second is none and it.dead_before_third is none
+  }
+
+  prove every it in planting.allocations {
+    it.foreseen(:first) == it.scheduled(:second) + it.scheduled(:third)
+      and it.foreseen(:second) == it.scheduled(:third)
+  }
+}
