@@ -1,6 +1,6 @@
 // Pools the whole site's plants into one nursery order.
 import ./area { Area }
-import ./planting { Planting, can_be_filled, follows_mix, plant }
+import ./planting { Planting, can_be_filled, follows_mix, is_apportioned, plant }
 import ./species { Species, Year }
 import ./trays { Need, Purchase, buy }
 
@@ -63,6 +63,7 @@ pub fn Order.new(areas: [Area], catalogue: [Species], holds_leftovers: Bool) -> 
   claim identical(result.unplanted, areas.filter(it => not can_be_filled(it, catalogue)))
   claim result.purchases.map(it => it.species) == catalogue
   claim every planting in result.plantings { follows_mix(planting, catalogue) }
+  claim every planting in result.plantings { is_apportioned(planting) }
   claim every purchase in result.purchases { purchase.holds_as_chosen(holds_leftovers) }
 
   var plantings = List<Planting>(), unplanted = List<Area>()

@@ -5,7 +5,7 @@ import ./area { Area, Parts }
 import ./area_names
 import ./budget { three_year_cost }
 import ./order { Order }
-import ./planting { can_be_filled, follows_mix }
+import ./planting { can_be_filled, follows_mix, is_apportioned }
 import ./rates { Rates }
 import ./species { Counting, Nzd, Species }
 
@@ -102,6 +102,7 @@ pub fn Plan.order(self) -> Order {
   claim identical(result.unplanted, @areas.filter(it => not can_be_filled(it, @catalogue)))
   claim result.purchases.map(it => it.species) == @catalogue
   claim every planting in result.plantings { follows_mix(planting, @catalogue) }
+  claim every planting in result.plantings { is_apportioned(planting) }
 
   // The sheets have no place for held plants unless the plan holds its leftovers.
   claim every purchase in result.purchases { purchase.holds_as_chosen(@holds_leftovers) }

@@ -161,6 +161,15 @@ pub spec fn follows_mix(planting: Planting, catalogue: [Species]) -> Bool {
   }
 }
 
+// The shares go by nothing but the area's spots and its mix, so no count can move the odd plant.
+pub spec fn is_apportioned(planting: Planting) -> Bool {
+  opaque
+
+  parts = planting.allocations.map(it => Int(planting.area.parts_of(it.species)))
+  parts.sum() > 0
+    and planting.allocations.map(it => it.spots) == apportion(planting.area.spots(), parts)
+}
+
 // Shares an area's spots among the species in its mix that suit its ground. Returns none if there
 // are no such species, since the spots can't then be filled.
 pub fn plant(area: Area, catalogue: [Species]) -> Planting? {
@@ -171,6 +180,7 @@ pub fn plant(area: Area, catalogue: [Species]) -> Planting? {
   }
 
   claim if result is some(planting) { follows_mix(planting, catalogue) }
+  claim if result is some(planting) { is_apportioned(planting) }
 
   chosen = catalogue.filter(it => area.parts_of(it) > 0 and it.suits(area.ground))
   if chosen.is_empty() { return none }
