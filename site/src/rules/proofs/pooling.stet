@@ -43,6 +43,18 @@ pub proof fn idle_year_orders_nothing(order: Order, year: Year) {
   claim if order.is_idle(year) {
     every it in order.purchases { it.batch(year).ordered == 0 }
   }
+
+  // An empty list has none of any one species.
+  prove if order.is_idle(year) {
+    every planting in order.plantings {
+      every id: Int { planting.listed_of(id, year) == 0 }
+    }
+  }
+
+  // So no area takes any of a batch.
+  prove if order.is_idle(year) {
+    every it in order.purchases { it.batch(year).assigned == 0 }
+  }
 }
 
 proof fn uncounted_area_is_foreseen(planting: Planting, id: Int) {
