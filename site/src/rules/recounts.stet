@@ -48,7 +48,6 @@ pub proof fn a_count_never_changes_an_earlier_year(plan: Plan, recounted: Plan, 
 
   planted_areas_agree(plan.areas, recounted.areas, plan.catalogue, year)
   orders_agree(before, after, plan.catalogue, year)
-  lists_agree(before, after, year)
   purchases_agree(before, after, plan.holds_leftovers, year)
   costs_agree(before, after, plan.rates, year)
   work_agrees(before, after, plan.rates, year)

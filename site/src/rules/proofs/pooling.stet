@@ -66,9 +66,4 @@ proof fn uncounted_area_is_foreseen(planting: Planting, id: Int) {
   prove every it in planting.allocations {
     it.dead_before_second is none and it.dead_before_third is none
   }
-
-  prove every it in planting.allocations {
-    it.foreseen(:first) == it.scheduled(:second) + it.scheduled(:third)
-      and it.foreseen(:second) == it.scheduled(:third)
-  }
 }

@@ -23,7 +23,6 @@ proof fn planted_areas_agree(a: [Area], b: [Area], catalogue: [Species], year: Y
   if a.size > 0 {
     spec last = a.size - 1
     planted_areas_agree(a[..last], b[..last], catalogue, year)
-    prove can_be_filled(a[last], catalogue) == can_be_filled(b[last], catalogue)
   }
 }
 
@@ -53,8 +52,6 @@ proof fn plantings_agree(a: Planting, b: Planting, catalogue: [Species], year: Y
     a.allocations.map(it => Int(a.area.parts_of(it.species))),
     b.allocations.map(it => Int(b.area.parts_of(it.species))),
   )
-  prove a.area.spots() == b.area.spots()
-  prove a.allocations.map(it => it.spots) == b.allocations.map(it => it.spots)
 }
 
 proof fn orders_agree(a: Order, b: Order, catalogue: [Species], year: Year) {
@@ -77,30 +74,12 @@ proof fn rows_agree(a: Planting, b: Planting, year: Year) {
   }
 }
 
-proof fn lists_agree(a: Order, b: Order, year: Year) {
-  require all_are_alike(a, b, year)
-  claim every i in 0..a.plantings.size { have_same_list(a.plantings[i], b.plantings[i], year) } by {
-    rows_agree(a.plantings[i], b.plantings[i], year)
-  }
-}
-
 proof fn area_needs_agree(a: Planting, b: Planting, id: Int, year: Year) {
   require are_alike(a, b, year)
   claim a.listed_of(id, year) == b.listed_of(id, year)
     and a.foreseen_of(id, year) == b.foreseen_of(id, year)
 
   rows_agree(a, b, year)
-  sums_agree(a.allocations, b.allocations, it => if it.species.id == id {
-    it.scheduled(year)
-  } else {
-    0
-  })
-
-  sums_agree(a.allocations, b.allocations, it => if it.species.id == id {
-    it.foreseen(year)
-  } else {
-    0
-  })
 }
 
 // A year's needs, and those of the years before it, are the same.
@@ -117,9 +96,6 @@ proof fn needs_agree(a: Order, b: Order, id: Int, year: Year, earlier: Year) {
   } by {
     area_needs_agree(a.plantings[i], b.plantings[i], id, earlier)
   }
-
-  sums_agree(a.plantings, b.plantings, it => it.listed_of(id, earlier))
-  sums_agree(a.plantings, b.plantings, it => it.foreseen_of(id, earlier))
 }
 
 spec fn have_same_need(a: Batch, b: Batch) -> Bool {
@@ -141,6 +117,7 @@ proof fn batches_agree(a: Purchase, b: Purchase, holds_leftovers: Bool, year: Ye
 
   claim a.batch(year) == b.batch(year)
 
+  // Each year starts with what the one before held, so they agree in turn.
   trays_agree(a.batch(:first), b.batch(:first))
   trays_agree(a.batch(:second), b.batch(:second))
   trays_agree(a.batch(:third), b.batch(:third))
@@ -163,7 +140,6 @@ proof fn purchases_agree(a: Order, b: Order, holds_leftovers: Bool, year: Year) 
   prove every i in 0..a.purchases.size {
     a.purchases[i].batch(year) == b.purchases[i].batch(year)
   } by {
-    prove a.purchases[i].species == b.purchases[i].species
     prove every earlier: Year {
       earlier.number > year.number
         or have_same_need(a.purchases[i].batch(earlier), b.purchases[i].batch(earlier))
@@ -189,14 +165,7 @@ proof fn loads_agree(a: Planting, b: Planting, year: Year) {
   claim have_same_load(a, b, year)
 
   rows_agree(a, b, year)
-  sums_agree(a.allocations, b.allocations, it => it.scheduled(year))
   sums_agree(a.allocations, b.allocations, it => if it.species.needs_guard and it.year == year {
-    it.spots
-  } else {
-    0
-  })
-
-  sums_agree(a.allocations, b.allocations, it => if it.year.number <= year.number {
     it.spots
   } else {
     0
@@ -214,7 +183,6 @@ proof fn costs_agree(a: Order, b: Order, rates: Rates, year: Year) {
   sums_agree(a.plantings, b.plantings, it => guarded(it, year))
   sums_agree(a.plantings, b.plantings, it => mulched(it, year) * rates.mulch_litres)
   sums_agree(a.purchases, b.purchases, it => it.species.price.units * it.batch(year).ordered)
-  sums_agree(a.purchases, b.purchases, it => it.batch(year).trays)
 }
 
 proof fn work_agrees(a: Order, b: Order, rates: Rates, year: Year) {
