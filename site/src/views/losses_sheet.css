@@ -11,6 +11,6 @@
   .tallies { display: block; }
   .area-tally + .area-tally { break-before: page; }
 
-  /* There's room for tally marks. */
-  .dead { width: 16rem; height: 2rem; border: 1px solid var(--muted-foreground); box-shadow: none; outline: none; }
+  /* There's room for tally marks, and all the starting species still fit on one page. */
+  .dead { width: 16rem; height: 2.1rem; margin-block: 0; border: 1px solid var(--muted-foreground); box-shadow: none; outline: none; }
 }
