@@ -12,5 +12,5 @@
   .area-tally + .area-tally { break-before: page; }
 
   /* There's room for tally marks, and all the starting species still fit on one page. */
-  .dead { width: 16rem; height: 2.1rem; margin-block: 0; border: 1px solid var(--muted-foreground); box-shadow: none; outline: none; }
+  .dead { width: 16rem; height: 1.9rem; margin-block: 0; border: 1px solid var(--muted-foreground); box-shadow: none; outline: none; }
 }
