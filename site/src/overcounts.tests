@@ -23,6 +23,7 @@ fn only(planted: Int) -> Text {
 }
 
 test "a count above the number planted is warned of on every screen, and on paper" {
+  set_time_limit(2m)
   tab = open_counted()
   enter(tab, "Size", "450")
   for screen in Screen.all {

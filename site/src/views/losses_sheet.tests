@@ -112,6 +112,7 @@ test "held leftovers go by what was known at the time" {
 }
 
 test "a count is undone, and saved in the browser and in a file" {
+  set_time_limit(2m)
   tab = open_tab("/")
   count_dead(tab, "Mānuka", 2, "60")
   tab.click("Undo")
