@@ -8,6 +8,7 @@ pub type Metres = Decimal(2)
 pub type Spacing = Metres where 0.2 <= it <= 10, "must be from 0.2 to 10 metres"
 pub type Percent = Int where 0 <= it <= 100, "must be a whole number from 0 to 100"
 pub type Parts = Int where 0 <= it <= 100, "must be a whole number from 0 to 100"
+pub type Exact = Int where it >= 1, "must be a whole number, 1 or more"
 pub type Dead = Int where it >= 0, "must be a whole number, 0 or more"
 
 pub data Area {
@@ -29,6 +30,8 @@ pub data Area {
   // number planted. It's none in place of empty, so that a plan without counts is saved as it
   // always was.
   counts: Map<(Int, Counting), Dead>? = none,
+  // The spots asked for in place of a share, by species' id. It's none in place of empty too.
+  exact: Map<Int, Exact>? = none,
 }
 
 const square_centimetres_in_a_metre = 10_000
@@ -49,7 +52,39 @@ pub fn Area.parts_of(self, species: Species) -> Parts {
   @mix.get(species.id) else 0
 }
 
-pub fn Area.take_out(edit self, species_id: Int) { @mix.retain((id, _) => id != species_id) }
+// A file may have a number for a species that isn't in the mix. That has no row to show its plants,
+// so it's ignored.
+pub fn Area.exact_of(self, species_id: Int) -> Exact? {
+  // The claims about exact numbers go by this, so it has to be just what was entered.
+  claim if @mix.has(species_id) and @exact is some(numbers) {
+    numbers.get(species_id) == result
+  } else {
+    result is none
+  }
+
+  if not @mix.has(species_id) { return none }
+  (try @exact).get(species_id)
+}
+
+pub fn Area.set_exact(edit self, species_id: Int, exact: Exact?) {
+  claim identical(self, Area { ..old self, exact: @exact })
+  claim if @mix.has(species_id) { @exact_of(species_id) == exact }
+  claim every id: Int { id == species_id or @exact_of(id) == old @exact_of(id) }
+
+  var numbers = @exact.take() else Map<Int, Exact>()
+  if exact is some(number) {
+    numbers[species_id] = number
+  } else {
+    _ = numbers.swap_remove(species_id)
+  }
+
+  if not numbers.is_empty() { @exact = numbers }
+}
+
+pub fn Area.take_out(edit self, species_id: Int) {
+  @mix.retain((id, _) => id != species_id)
+  @set_exact(species_id, none)
+}
 
 // Returns none if the species is uncounted.
 pub fn Area.dead(self, species_id: Int, counting: Counting) -> Dead? {

@@ -43,6 +43,26 @@ test "counts are saved, and clearing the last leaves the plan as it was" {
   expect plan == fixtures.small_plan()
 }
 
+test "exact numbers are saved, and clearing the last leaves the plan as it was" {
+  var plan = fixtures.small_plan()
+  plan.change_area(2, it => it.set_exact(mahoe.id, 24))
+  text = json.encode(plan)
+  expect json.try_decode<Plan>(text) == plan and text.contains(`"exact":[[3,24]]`)
+  expect json.try_decode<Plan>(text.replace("[[3,24]]", "[[3,0]]")) is none
+  plan.change_area(2, it => it.set_exact(mahoe.id, none))
+  expect json.encode(plan) == json.encode(fixtures.small_plan())
+}
+
+test "deleting a species removes its exact numbers, and no others" {
+  var plan = fixtures.small_plan()
+  plan.change_area(2, it => it.set_exact(mahoe.id, 24))
+  var expected = copy plan
+  for id in [1, 2] { plan.change_area(id, it => it.set_exact(manuka.id, 5)) }
+  plan.remove_species(manuka.id)
+  expected.remove_species(manuka.id)
+  expect plan == expected and plan.areas[1].exact_of(mahoe.id) == 24
+}
+
 test "deleting a species removes its counts, and no others" {
   var plan = fixtures.small_plan()
   plan.change_area(2, it => it.set_dead(mahoe.id, :before_third, 4))
