@@ -1,5 +1,5 @@
 // Compares generated sites with a slow model that handles one plant at a time.
-import ./area { Area, Metres, Parts, Percent }
+import ./area { Area, Exact, Metres, Parts, Percent }
 import ./budget { Costs, Work }
 import ./plan { Plan }
 import ./rates { Rates }
@@ -8,6 +8,7 @@ import ./species { Counting, Ground, Nzd, Price, Species, Year }
 type SmallTray = Int where 1 <= it <= 50
 type SmallSize = Int where 1 <= it <= 150
 type SmallCount = Int where 0 <= it <= 60
+type SmallExact = Int where 1 <= it <= 60
 type Centimetres = Int where 60 <= it <= 300
 
 data DrawnSpecies {
@@ -27,6 +28,7 @@ data DrawnArea {
   has_guards: Bool,
   has_mulch: Bool,
   parts: [Parts; 4],
+  exact: [SmallExact?; 4],
   // Each species' counts, before years 2 and 3.
   dead: [[SmallCount?; 2]; 4],
 }
@@ -60,6 +62,7 @@ fn plan_of(catalogue: [DrawnSpecies], areas: [DrawnArea]) -> Plan {
       mix: Map.of(plan.catalogue, it => (it.id, drawn.parts[it.id - 1])),
     }
 
+    for index, exact in drawn.exact { area.set_exact(index + 1, exact.map(it => Exact(it))) }
     for index, dead in drawn.dead {
       area.set_dead(index + 1, :before_second, dead[0])
       area.set_dead(index + 1, :before_third, dead[1])
@@ -72,22 +75,28 @@ fn plan_of(catalogue: [DrawnSpecies], areas: [DrawnArea]) -> Plan {
 }
 
 // Gives each spot in turn to the species that's furthest below its final share.
-fn spots_by_species(area: DrawnArea, catalogue: [DrawnSpecies]) -> List<Int> {
-  parts = List.filled_by(4, i => if catalogue[i].suits[Int(area.ground)] {
-    Int(area.parts[i])
-  } else {
-    0
-  })
-
+fn dealt(spots: Int, parts: [Int]) -> List<Int> {
   var counts = List.filled(4, 0)
   if parts.sum() == 0 { return counts }
-  spots = area.size * 100 * 100 / area.spacing / area.spacing
   for _ in 0..spots {
     order = [0, 1, 2, 3].sorted_by(i => counts[i] * parts.sum() - spots * parts[i])
     counts[order[0]] += 1
   }
 
   counts
+}
+
+fn spots_by_species(area: DrawnArea, catalogue: [DrawnSpecies]) -> List<Int> {
+  spots = area.size * 100 * 100 / area.spacing / area.spacing
+  var parts = List.filled(4, 0), numbers = List.filled(4, 0)
+  for i in 0..4 {
+    if not catalogue[i].suits[Int(area.ground)] { continue }
+    if area.exact[i] is some(exact) { numbers[i] = exact } else { parts[i] = area.parts[i] }
+  }
+
+  var counts = dealt(max(0, spots - numbers.sum()), parts)
+  for i in 0..4 { counts[i] += numbers[i] }
+  if counts.sum() == spots { counts } else { dealt(spots, numbers.map(it => min(it, spots))) }
 }
 
 // Goes by just the first `known` countings.

@@ -1,6 +1,6 @@
 // Fills an area's spots with species, and says in which year each plant goes in.
 import ./area { Area, Dead, Percent }
-import ./shares { apportion }
+import ./shares { Wish, apportion, share_out }
 import ./species { Counting, Species, Year }
 
 // The spots that one species has in one area.
@@ -145,29 +145,54 @@ pub type Planting { pub readonly area: Area, pub readonly allocations: List<Allo
       and it.dead_before_third == @area.dead(it.species.id, :before_third)
   }
 
-pub spec fn can_be_filled(area: Area, catalogue: [Species]) -> Bool {
-  catalogue.any(it => area.parts_of(it) > 0 and it.grounds.has(area.ground))
+spec fn is_wanted(species: Species, area: Area) -> Bool {
+  (area.parts_of(species) > 0 or area.exact_of(species.id) is not none)
+    and species.grounds.has(area.ground)
 }
 
-// The area has just the wanted species that suit it, each within one plant of its exact share.
+pub spec fn can_be_filled(area: Area, catalogue: [Species]) -> Bool {
+  catalogue.any(it => is_wanted(it, area))
+}
+
+// The area has just the wanted species that suit it. Each has its exact number, or is within one
+// plant of its share of the other spots, unless the spots couldn't then add up.
 pub spec fn follows_mix(planting: Planting, catalogue: [Species]) -> Bool {
   opaque
 
   area = planting.area
-  wanted = catalogue.filter(it => area.parts_of(it) > 0 and it.grounds.has(area.ground))
-  whole = wanted.map(it => Int(area.parts_of(it))).sum()
+  wanted = catalogue.filter(it => is_wanted(it, area))
+  whole = wanted.sum(it => if area.exact_of(it.id) is none { Int(area.parts_of(it)) } else { 0 })
+  left = area.spots() - wanted.sum(it => Int(area.exact_of(it.id) else 0))
   planting.allocations.map(it => it.species) == wanted and every it in planting.allocations {
-    -whole < area.spots() * area.parts_of(it.species) - it.spots * whole < whole
+    match area.exact_of(it.species.id) {
+      some(exact) if left < 0 => it.spots <= exact
+      some(exact) if left > 0 and whole == 0 => it.spots >= exact
+      some(exact) => it.spots == exact
+      none if left < 0 => it.spots == 0
+      none => -whole < left * area.parts_of(it.species) - it.spots * whole < whole
+    }
   }
 }
 
 // The shares go by nothing but the area's spots and its mix, so no count can move the odd plant.
+// Without exact numbers, they're just what the parts alone give.
 pub spec fn is_apportioned(planting: Planting) -> Bool {
   opaque
 
-  parts = planting.allocations.map(it => Int(planting.area.parts_of(it.species)))
-  parts.sum() > 0
-    and planting.allocations.map(it => it.spots) == apportion(planting.area.spots(), parts)
+  area = planting.area
+  spots = planting.allocations.map(it => it.spots)
+  parts = planting.allocations.map(it => Int(area.parts_of(it.species)))
+  spots.size > 0
+    and spots == share_out(area.spots(), planting.allocations.map(it => wish_for(it.species, area)))
+    and if area.exact is none { parts.sum() > 0 and spots == apportion(area.spots(), parts) }
+}
+
+fn wish_for(species: Species, area: Area) -> Wish {
+  if area.exact_of(species.id) is some(exact) {
+    Wish { exact }
+  } else {
+    Wish { parts: area.parts_of(species) }
+  }
 }
 
 // Shares an area's spots among the species in its mix that suit its ground. Returns none if there
@@ -182,9 +207,11 @@ pub fn plant(area: Area, catalogue: [Species]) -> Planting? {
   claim if result is some(planting) { follows_mix(planting, catalogue) }
   claim if result is some(planting) { is_apportioned(planting) }
 
-  chosen = catalogue.filter(it => area.parts_of(it) > 0 and it.suits(area.ground))
+  chosen = catalogue.filter(
+    it => (area.parts_of(it) > 0 or area.exact_of(it.id) is not none) and it.suits(area.ground)
+  )
   if chosen.is_empty() { return none }
-  counts = apportion(area.spots(), chosen.map(it => Int(area.parts_of(it))))
+  counts = share_out(area.spots(), chosen.map(it => wish_for(it, area)))
   var allocations = List<Allocation>()
   for at, species in chosen {
     year = if area.is_sheltered { Year.first } else { species.earliest_year }

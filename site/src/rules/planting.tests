@@ -28,6 +28,26 @@ test "an area can't be planted without a species that's wanted and suits it" {
   expect plant(bank(), []) is none
 }
 
+test "a species gets its exact number whatever its parts, and its replacements come on top" {
+  var area = Area { ..bank(), mix: mix([(manuka, 70), (mahoe, each(0, 30, 100))]) }
+  area.set_exact(mahoe.id, 10)
+  expect planted(area).allocations.map(by_year) == [[78, 16, 4], [0, 10, 2]]
+}
+
+test "an exact number is enough to plant an area, with no parts at all" {
+  var area = Area { ..bank(), mix: mix([(manuka, 0), (mahoe, 0)]) }
+  area.set_exact(manuka.id, 88)
+  expect counts(area) == ["88 Mānuka"]
+}
+
+test "an exact number plants nothing that's unsuited, or that isn't in the mix" {
+  var area = Area { ..bank(), mix: mix([(sedge, 1), (manuka, 1)]) }
+  for species in [sedge, mahoe] { area.set_exact(species.id, 10) }
+  expect counts(area) == ["88 Mānuka"]
+  area.take_out(manuka.id)
+  expect plant(area, three_species) is none
+}
+
 test "losses are replaced a year later, and so are the replacements' losses" {
   expect planted(bank()).allocations.map(by_year) == [[62, 13, 3], [0, 26, 6]]
 }

@@ -1,4 +1,25 @@
-// Turns proportions into whole plants.
+// Turns proportions and exact numbers into whole plants.
+
+// What's wanted of one species: either an exact number, or some parts of what those leave.
+pub data Wish { exact: Int = 0, parts: Int = 0 }
+  where (exact > 0 and parts == 0) or (exact == 0 and parts > 0)
+
+// Gives each exact number, and splits the rest of `total` by parts. If the numbers come to too
+// many, or leave some that nothing has parts of, `total` is split in proportion to them.
+pub fn share_out(total: Int, wishes: [Wish]) -> List<Int> {
+  require total >= 0 and wishes.size > 0
+
+  // No wish can have more than the total, and a number far above it would overflow the sums.
+  numbers = wishes.map(it => min(it.exact, total))
+  parts = wishes.map(it => it.parts)
+  left = total - numbers.sum()
+  if left >= 0 and parts.sum() > 0 {
+    shares = apportion(left, parts)
+    return List.filled_by(wishes.size, at => numbers[at] + shares[at])
+  }
+
+  if left == 0 { numbers } else { apportion(total, numbers) }
+}
 
 // Splits `total` in proportion to `weights`, by the largest remainder method. Each share is rounded
 // down, and what's left goes to those that lost most by it. A tie goes to the earlier weight.

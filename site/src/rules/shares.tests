@@ -19,3 +19,29 @@ test "moving one plant would never make a split closer" (total: u16, first: u8, 
   expect shares.sum() == total
   expect (owed.max() else 0) - (owed.min() else 0) <= whole
 }
+
+fn exactly(number: Int) -> Wish { Wish { exact: number } }
+
+fn parts(number: Int) -> Wish { Wish { parts: number } }
+
+test "exact numbers come first, and parts share the rest" {
+  expect share_out(100, [parts(1), exactly(24), parts(2)]) == [25, 24, 51]
+  expect share_out(36, [parts(1), exactly(24), exactly(12)]) == [0, 24, 12]
+  expect share_out(36, [exactly(24), exactly(12)]) == [24, 12]
+}
+
+test "numbers that come to too many share the total in proportion" {
+  expect share_out(30, [parts(100), exactly(24), exactly(12)]) == [0, 20, 10]
+  expect share_out(30, [parts(100), exactly(31)]) == [0, 30]
+  expect share_out(0, [exactly(24)]) == [0]
+}
+
+test "numbers that nothing else makes up share the total in proportion" {
+  expect share_out(90, [exactly(24), exactly(12)]) == [60, 30]
+}
+
+test "a number above the total counts as the total" {
+  most = exactly(Int.max_value())
+  expect share_out(250_000_000, [most, parts(1), most]) == [125_000_000, 0, 125_000_000]
+  expect share_out(30, [most, exactly(15)]) == [20, 10]
+}
