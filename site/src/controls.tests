@@ -3,7 +3,7 @@
 import json { Json }
 import test_tabs { BrowserTab, css, open_tab }
 import ./page_helpers { enter }
-import ./rules/area { Area, Dead }
+import ./rules/area { Area, Dead, Exact }
 import ./rules/fixtures { bank, edge, mahoe, manuka, sedge }
 import ./rules/plan { Plan }
 import ./rules/rates { Rates }
@@ -26,6 +26,10 @@ const second_count: (Int, Counting, Dead) = (mahoe.id, :before_third, 4)
 
 fn counts(entries: [(Int, Counting, Dead)]) -> Map<(Int, Counting), Dead> {
   Map.of(entries, it => ((it.0, it.1), it.2))
+}
+
+fn numbers(entries: [(Species, Exact)]) -> Map<Int, Exact> {
+  Map.of(entries, it => (it.0.id, it.1))
 }
 
 // No figure is a default, and every switch is as `is_on` says. So a slip that resets something, or
@@ -116,7 +120,7 @@ test "each of an area's switches leaves the others as they were" {
 test "each control of an area changes only what it names" {
   set_time_limit(2m)
   trial = open_trial(start_with(each(false, true)), "Site")
-  trial.expect_fields(".panel", 13)
+  trial.expect_fields(".panel", 15)
   trial.enter("Area name", "Ridge", it => it.areas[1].name = "Ridge")
   trial.enter("Ground", "Exposed", it => it.areas[1].ground = :exposed)
   trial.enter("Size", "7", it => it.areas[1].square_metres = 7)
@@ -128,11 +132,39 @@ test "each control of an area changes only what it names" {
   for species in [manuka, mahoe] {
     trial.enter("Share of {species.name}", "7", it => it.areas[1].mix[species.id] = 7)
     trial.enter("Parts of {species.name}", "7", it => it.areas[1].mix[species.id] = 7)
+    trial.enter("Exactly how many {species.name}", "7", it => it.areas[1].exact =
+      numbers([(species, 7)]))
   }
 
   trial.enter("Add a species to the mix", "rimu", it => it.areas[1].mix[4] = 10)
   trial.click("Take Mānuka out of the mix", it => it.areas[1].mix = fixtures.mix([(mahoe, 30)]))
   trial.click("Use the suggested mix", it => it.areas[1].mix = fixtures.mix([(mahoe, 15)]))
+}
+
+test "an exact number outlasts other edits, and goes only with its own species or mix" {
+  set_time_limit(2m)
+  var start = start_with(each(false, true))
+  start.areas[0].exact = numbers([(manuka, 5)])
+  start.areas[1].exact = numbers([(mahoe, 6)])
+  trial = open_trial(start, "Site")
+  trial.enter("Ground", "Exposed", it => it.areas[1].ground = :exposed)
+  trial.enter("Size", "1", it => it.areas[1].square_metres = 1)
+  trial.enter("Spacing", "7", it => it.areas[1].spacing = 7)
+  trial.enter("Parts of Mānuka", "0", it => it.areas[1].mix[manuka.id] = 0)
+  trial.enter("Add a species to the mix", "rimu", it => it.areas[1].mix[4] = 10)
+  trial.click("Take Mānuka out of the mix", it => it.areas[1].mix = fixtures.mix([(mahoe, 30)]))
+  trial.enter("Exactly how many Mānuka", "7", it => it.areas[1].exact =
+    numbers([(mahoe, 6), (manuka, 7)]))
+  trial.enter("Exactly how many Māhoe", "", it => it.areas[1].exact = none)
+  trial.click("Take Māhoe out of the mix", it => {
+    it.areas[1].mix = fixtures.mix([(manuka, 70)])
+    it.areas[1].exact = none
+  })
+
+  trial.click("Use the suggested mix", it => {
+    it.areas[1].mix = fixtures.mix([(mahoe, 15)])
+    it.areas[1].exact = none
+  })
 }
 
 test "adding, duplicating or removing an area leaves the rest of the plan as it was" {

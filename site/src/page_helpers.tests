@@ -43,6 +43,13 @@ pub fn count_dead(tab: BrowserTab, species: Str, before_year: Int, typed: Str) {
   enter(tab, "Dead {species} in Upper bank", typed)
 }
 
+// Enters an exact number in one of the example's areas, and stays on its form.
+pub fn ask_for_exactly(tab: BrowserTab, typed: Str, species: Str, area: Str = "Upper bank") {
+  tab.click("Site")
+  tab.click("Edit {area}")
+  enter(tab, "Exactly how many {species}", typed)
+}
+
 pub fn saved_plan(tab: BrowserTab) -> Plan {
   json.try_decode<Plan>(tab.stored(:unsent, "plan") else "") else panic("a plan has been saved")
 }

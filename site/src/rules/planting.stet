@@ -232,6 +232,11 @@ pub fn Planting.allocation_of(self, species_id: Int) -> Allocation? {
   @allocations.first_where(it => it.species.id == species_id)
 }
 
+// The plants that the mix shows for a species.
+pub fn Planting.spots_of(self, species_id: Int) -> Int {
+  @allocations.sum(it => if it.species.id == species_id { it.spots } else { 0 })
+}
+
 // The plants on a year's drop-off list. `due` claims that its rows come to these two figures.
 pub spec fn Planting.listed(self, year: Year) -> Int {
   claim result >= 0

@@ -1,6 +1,6 @@
 // Reads a number as someone would copy it from a price list or a map.
 import json { Json }
-import ../rules/area { Dead }
+import ../rules/area { Dead, Exact }
 
 pub data Refused { reason: Text }
 
@@ -18,8 +18,7 @@ pub fn read_count(typed: Str, planted: Int) -> Dead? {
 
   if typed.is_blank() { return none }
 
-  // Losses are a percentage elsewhere on the page, so 60% mustn't be taken for 60 plants.
-  if typed.has('%') or typed.has('$') { fail BadCount.not_a_count }
+  if has_unit(typed) { fail BadCount.not_a_count }
 
   dead = read_number<Dead>(typed) catch _ {
     // A number that's too large for an Int is still too many.
@@ -30,6 +29,17 @@ pub fn read_count(typed: Str, planted: Int) -> Dead? {
   if dead > planted { fail BadCount.too_many }
   dead
 }
+
+// Reads an exact number of plants, which is none if it's left blank.
+pub fn read_exact(typed: Str) -> Exact? {
+  if typed.is_blank() { return none }
+  refused = Refused { reason: "must be a whole number of plants, 1 or more, or blank" }
+  if has_unit(typed) { fail refused }
+  read_number<Exact>(typed) catch _ { fail refused }
+}
+
+// Losses and shares are percentages elsewhere on the page, so 60% mustn't be taken for 60 plants.
+fn has_unit(typed: Str) -> Bool { typed.has('%') or typed.has('$') }
 
 // Takes off a dollar or percent sign, and any commas between thousands. Other commas are refused,
 // so that 1,5 is never read as 15.

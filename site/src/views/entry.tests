@@ -23,3 +23,14 @@ expect count_outcome(each("", "  ")) == "uncounted"
 expect count_outcome("0") == "0" and count_outcome(" 1,200 ") == "1200"
 expect count_outcome(each("1201", "99999999999999999999999")) == "too_many"
 expect count_outcome(each("2.5", "-1", "1,5", "lots", "60%", "$6", "NaN")) == "not_a_count"
+
+fn exact_outcome(typed: Str) -> Text {
+  exact = read_exact(typed) catch _ { return "refused" }
+  exact.map(it => "{it}") else "cleared"
+}
+
+expect exact_outcome(each("", "  ")) == "cleared"
+expect exact_outcome("1") == "1" and exact_outcome(" 1,200 ") == "1200"
+
+expect exact_outcome(each("0", "-3", "2.5", "1,5", "some", "10%", "$24", "NaN", "1e30"))
+  == "refused"

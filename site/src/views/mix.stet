@@ -2,11 +2,13 @@
 import icons { Icon }
 import text_search
 import widgets/combobox
-import ../rules/area { Area, Parts }
-import ../rules/planting { Allocation, Planting }
+import widgets/toasts
+import ../rules/area { Area, Exact, Parts }
+import ../rules/planting { Planting }
 import ../rules/species { Species }
 import ../rules/starters
 import ../state
+import ./entry { read_exact }
 import ./field { NumberInput }
 import ./marks { SpeciesName }
 import ./shelter
@@ -19,27 +21,31 @@ fn set_parts(area: Area, species: Species, parts: Parts) {
   state.change_area(area.id, it => it.mix[species.id] = parts)
 }
 
+fn set_exact(area: Area, species: Species, exact: Exact?) {
+  state.change_area(area.id, it => it.set_exact(species.id, exact))
+}
+
 pub view Mix(area: Area) {
   live planting = state.order.planting_of(area.id)
   live suggested = starters.suggested_mix(area.ground, state.plan.catalogue)
 
   fn use_suggested() {
     mix = copy @suggested
-    state.change_area(area.id, it => it.mix = copy mix)
+    state.change_area(area.id, it => it = Area { ..it, mix, exact: none })
   }
 
   <header class="sheet-head mix-head">
     <hgroup>
       <h3>"Species mix"</h3>
-      <p>"Give each species some parts. They needn't add up to 100."</p>
+      <p>"Give each species some parts, or an exact number. Parts needn't add up to 100."</p>
     </hgroup>
-    if not @suggested.is_empty() and @suggested != area.mix {
+    if not @suggested.is_empty() and (@suggested != area.mix or area.exact is not none) {
       <button class="screen-only" on.click={use_suggested()}>"Use the suggested mix"</button>
     }
   </header>
   <ul class="mix" tabindex="-1">
     for species in state.plan.catalogue if area.mix.has(species.id) {
-      <MixRow area={area} species={species} allocation={@planting?.allocation_of(species.id)}/>
+      <MixRow area={area} species={species} planting={@planting}/>
     }
   </ul>
   <footer>
@@ -54,13 +60,14 @@ pub view Mix(area: Area) {
   <Advice area={area} planting={@planting}/>
 }
 
-view MixRow(area: Area, species: Species, allocation: Allocation?) {
+view MixRow(area: Area, species: Species, planting: Planting?) {
   parts = area.parts_of(species)
+  is_exact = area.exact_of(species.id) is not none
 
   <li>
     <div class="who">
       <SpeciesName species={species}/>
-      if allocation is some(given) and given.year != :first {
+      if planting?.allocation_of(species.id) is some(given) and given.year != :first {
         <span class="badge">"Waits for year {given.year.number}"</span>
       }
     </div>
@@ -71,17 +78,22 @@ view MixRow(area: Area, species: Species, allocation: Allocation?) {
         min="0"
         max="100"
         value={parts}
+        disabled={is_exact}
         on.input={state.slide(plan => plan.change_area(area.id, it => it.mix[species.id] = value))}
         on.change={state.stop_sliding()}
         on.blur={state.stop_sliding()}
       />
-      <NumberInput
-        class="parts"
-        label="Parts of {species.name}"
-        number={parts}
-        on.enter={set_parts(area, species, value)}
-      />
-      spots = allocation?.spots else 0
+      <label>
+        <span>"Parts"</span>
+        <NumberInput
+          label="Parts of {species.name}"
+          number={parts}
+          disabled={is_exact}
+          on.enter={set_parts(area, species, value)}
+        />
+      </label>
+      <label class="exact"><span>"Exactly"</span><ExactInput area={area} species={species}/></label>
+      spots = planting?.spots_of(species.id) else 0
       <span class="plants">
         <b>{count(spots, "plant", "plants")}</b>
         <small>{words.percent(spots, area.spots())}</small>
@@ -99,6 +111,25 @@ view MixRow(area: Area, species: Species, allocation: Allocation?) {
   </li>
 }
 
+// It's taken at Enter or on leaving. If it's refused, the old entry comes back.
+view ExactInput(area: Area, species: Species) {
+  fn enter(typed: Str) {
+    exact = read_exact(typed) catch refused {
+      toasts.show("An exact number {refused.reason}.", kind: :error, duration: 8s)
+      return
+    }
+
+    set_exact(area, species, exact)
+  }
+
+  <input
+    aria-label="Exactly how many {species.name}"
+    inputmode="numeric"
+    value={area.exact_of(species.id).map(it => "{it}") else ""}
+    on.change={enter(value)}
+  />
+}
+
 // Unsuited species are listed last and can't be picked, so that it's clear why they aren't offered.
 view SpeciesPicker(area: Area) {
   var typed = ""
@@ -109,7 +140,12 @@ view SpeciesPicker(area: Area) {
 
   fn pick(species: Species) {
     @typed = ""
-    set_parts(area, species, first_parts)
+    state.change_area(area.id, it => {
+      it.mix[species.id] = first_parts
+
+      // A file may have had a number for it, which wasn't shown.
+      it.set_exact(species.id, none)
+    })
   }
 
   <div class="picker screen-only">
