@@ -5,12 +5,14 @@ import widgets/combobox
 import widgets/toasts
 import ../rules/area { Area, Exact, Parts }
 import ../rules/planting { Planting }
+import ../rules/requests
 import ../rules/species { Species }
 import ../rules/starters
 import ../state
 import ./entry { read_exact }
 import ./field { NumberInput }
 import ./marks { SpeciesName }
+import ./missed_numbers { MissedNumber }
 import ./shelter
 import ./words { count }
 
@@ -171,6 +173,11 @@ view SpeciesPicker(area: Area) {
 }
 
 view Advice(area: Area, planting: Planting?) {
+  if planting is some(planted) {
+    for request in requests.missed(planted, state.plan.catalogue) key request.species.id {
+      <MissedNumber request={request} area={area} class="advice"/>
+    }
+  }
   if planting is none {
     <p class="alert danger advice">
       "Give some parts to a species that suits {area.ground.name} ground. Until then, nothing is ordered for this area."

@@ -3,8 +3,10 @@
 import browser
 import icons { Icon }
 import ../rules/budget
+import ../rules/requests
 import ../rules/species { Year }
 import ../state
+import ./missed_numbers { MissedNumber }
 import ./plan_menu
 import ./shelter { ShelterWarning }
 import ./words { count, dollars }
@@ -79,6 +81,9 @@ pub view Warnings() {
     </p>
   }
   for planting in state.order.plantings key planting.area.id {
+    for request in requests.missed(planting, state.plan.catalogue) key request.species.id {
+      <MissedNumber request={request} area={planting.area} role="alert"/>
+    }
     <ShelterWarning planting={planting} role="alert"/>
   }
   for tally in state.counted key (tally.area.id, tally.counting) {

@@ -1,0 +1,21 @@
+// Sets the exact numbers that were asked for in an area beside what it gets.
+import ./area { Exact }
+import ./planting { Planting }
+import ./species { Species }
+
+pub data Request { species: Species, asked: Exact, given: Int }
+
+// They're in the mix's order, which is the catalogue's.
+fn requests(planting: Planting, catalogue: [Species]) -> List<Request> {
+  if planting.area.exact is none { return [] }
+  catalogue.filter_map(species => Request {
+    species,
+    asked: try planting.area.exact_of(species.id),
+    given: planting.spots_of(species.id),
+  })
+}
+
+// The numbers that gave way, so that the spots are all filled with species that suit them.
+pub fn missed(planting: Planting, catalogue: [Species]) -> List<Request> {
+  requests(planting, catalogue).filter(it => it.given != it.asked)
+}
