@@ -15,6 +15,10 @@ fn requests(planting: Planting, catalogue: [Species]) -> List<Request> {
   })
 }
 
+pub fn met(planting: Planting, catalogue: [Species]) -> List<Request> {
+  requests(planting, catalogue).filter(it => it.given == it.asked)
+}
+
 // The numbers that gave way, so that the spots are all filled with species that suit them.
 pub fn missed(planting: Planting, catalogue: [Species]) -> List<Request> {
   requests(planting, catalogue).filter(it => it.given != it.asked)

@@ -3,6 +3,7 @@ import fields
 import ../rules/budget
 import ../rules/order { Order }
 import ../rules/rates { Rates }
+import ../rules/requests { Request }
 import ../rules/species { Nzd, Year }
 import ../rules/tally { Tally }
 import ./words { dollars, percent }
@@ -102,6 +103,11 @@ pub fn effect_of_counts(cost: Nzd, without_counts: Nzd) -> Text {
   }
 
   "Without the counts, this plan costs {dollars(without_counts)}. They {effect}."
+}
+
+pub fn exact_numbers(met: [Request]) -> Text? {
+  if met.is_empty() { return none }
+  "It has exactly {words.listed(met.map(it => "{it.asked.with_commas()} {it.species.name}"))}."
 }
 
 pub fn survival_line(tally: Tally) -> Text? {

@@ -2,6 +2,7 @@
 import icons { Icon }
 import extra/data_table
 import ../rules/budget
+import ../rules/requests
 import ../state
 import ./budget_lines { Line }
 
@@ -68,10 +69,12 @@ view Assumptions() {
     <ul>
       for planting in state.order.plantings key planting.area.id {
         area = planting.area
+        met = requests.met(planting, state.plan.catalogue)
         <li>
           <b>{area.name}</b>
           ": {area.square_metres.with_commas()} m² of {area.ground.name} ground, planted "
           "{area.spacing} m apart, where {area.loss_percent}% of each year's plants are lost."
+          if budget_lines.exact_numbers(met) is some(sentence) { " {sentence}" }
         </li>
       }
       if not state.counted.is_empty() {

@@ -1,5 +1,5 @@
 import test_tabs { BrowserTab, css, open_tab }
-import ../page_helpers { count_dead, enter, headline, open_small_plan, rows }
+import ../page_helpers { ask_for_exactly, count_dead, enter, headline, open_small_plan, rows }
 
 with test_tabs
 
@@ -109,4 +109,33 @@ test "the cost without the counts still holds its leftovers" {
   for label in ["Nursery order", "Hold leftovers for later years"] { tab.click(label) }
   count_dead(tab, "Mānuka", 2, "40")
   expect count_lines(tab)[0] == "Without the counts, this plan costs $7,035.63. They add $147.44."
+}
+
+// What each of the example's areas has after its usual sentence.
+fn exact_sentences(tab: BrowserTab) -> List<Text> {
+  tab.click("Budget")
+  tab.texts(css(".assumptions li"))[..3].map(it => "{it.cut_text("are lost.").1 else "?"}")
+}
+
+test "an area's assumptions name its exact numbers, in the mix's order" {
+  tab = open_tab("/")
+  ask_for_exactly(tab, "24", "Kōwhai")
+  expect exact_sentences(tab) == ["", " It has exactly 24 Kōwhai.", ""]
+  ask_for_exactly(tab, "12", "Tītoki")
+  expect exact_sentences(tab)[1] == " It has exactly 24 Kōwhai and 12 Tītoki."
+  ask_for_exactly(tab, "1200", "Mānuka")
+  enter(tab, "Size", "9000")
+  expect exact_sentences(tab)[1] == " It has exactly 1,200 Mānuka, 24 Kōwhai and 12 Tītoki."
+  for species in ["Mānuka", "Kōwhai", "Tītoki"] { ask_for_exactly(tab, "", species) }
+  expect exact_sentences(tab) == ["", "", ""]
+}
+
+test "the funder isn't told of a number that the area doesn't get" {
+  tab = open_tab("/")
+  ask_for_exactly(tab, "24", "Kōwhai")
+  ask_for_exactly(tab, "30", "Mānuka")
+  tab.type("Ground", "Wet")
+  expect exact_sentences(tab)[1] == " It has exactly 30 Mānuka."
+  ask_for_exactly(tab, "401", "Mānuka")
+  expect exact_sentences(tab)[1] == ""
 }

@@ -9,6 +9,12 @@ pub fn count(number: Int, one: Str, many: Str) -> Text {
   "{number.with_commas()} {if number == 1 { one } else { many }}"
 }
 
+// As in "a, b and c".
+pub fn listed(items: [Text]) -> Text {
+  last = items.size - 1
+  if last < 1 { items.join("") } else { "{items[..last].join(", ")} and {items[last]}" }
+}
+
 // To the nearest whole number, with halves going up.
 pub fn percent(part: Int, whole: Int) -> Text {
   if whole == 0 { "0%" } else { "{(part * 100 + whole / 2) / whole}%" }
