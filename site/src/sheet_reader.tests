@@ -57,6 +57,7 @@ pub data Sheets {
   quantities: BudgetTable,
   work: BudgetTable,
   survival: List<Text>,
+  assumptions: List<Text>,
   headline: Headline,
 }
 
@@ -123,8 +124,18 @@ pub fn read_sheets(tab: BrowserTab) -> Sheets {
     quantities: read_budget_table(tab, "quantities"),
     work: read_budget_table(tab, "work"),
     survival: tab.texts(css(".counts li")),
+    assumptions: tab.texts(css(".assumptions li")),
     headline: read_headline(tab),
   }
+}
+
+// The species that an area's mix shows any plants for, with how many.
+pub fn read_mix(tab: BrowserTab, area: Str) -> List<(Text, Int)> {
+  tab.click("Site")
+  tab.click("Edit {area}")
+  names = tab.texts(css(".mix li:has(.plants) .names b"))
+  plants = tab.texts(css(".mix .plants b")).map(it => figures(it)[0])
+  List.filled_by(names.size, at => (copy names[at], plants[at])).filter(it => it.1 > 0)
 }
 
 fn download_csv(tab: BrowserTab) -> List<List<Text>> {

@@ -5,11 +5,15 @@ import ./page_helpers { open_plan }
 import ./rules/area { Area }
 import ./rules/fixtures
 import ./rules/plan { Plan }
-import ./rules/random_plans { counted_plan, counted_seeds, fixed_seeds, random_plan }
+import ./rules/random_plans {
+  counted_plan, counted_seeds, exact_plan, exact_seeds, fixed_seeds, random_plan,
+}
 import ./rules/rates { Rates }
 import ./rules/species { Counting, Species }
 import ./rules/starters
-import ./sheet_reader { Docket, DocketRow, OpenSpots, OrderRow, Sheets, YearSheets, read_sheets }
+import ./sheet_reader {
+  Docket, DocketRow, OpenSpots, OrderRow, Sheets, YearSheets, read_mix, read_sheets,
+}
 
 with test_tabs
 
@@ -19,8 +23,20 @@ fn species_called(plan: Plan, shown: Str) -> Species {
     else panic("the sheets name only the plan's species")
 }
 
+// The exact number that's been entered for a species in the mix, or else 0.
+fn asked_for(species: Species, area: Area) -> Int {
+  if area.mix.has(species.id) { area.exact?.get(species.id).map(it => Int(it)) else 0 } else { 0 }
+}
+
 fn is_plantable(area: Area, plan: Plan) -> Bool {
-  plan.catalogue.any(it => it.grounds.has(area.ground) and (area.mix.get(it.id) else 0) > 0)
+  plan.catalogue.any(
+    it => it.grounds.has(area.ground)
+      and ((area.mix.get(it.id) else 0) > 0 or asked_for(it, area) > 0)
+  )
+}
+
+fn spots_in(area: Area) -> Int {
+  area.square_metres * 10_000 / area.spacing.units / area.spacing.units
 }
 
 fn planted_areas(plan: Plan) -> List<Area> { plan.areas.filter(it => is_plantable(it, plan)) }
@@ -57,6 +73,56 @@ fn listed(year: YearSheets, area: Area, species: Species, plan: Plan) -> List<Do
     .filter(it => it.area == area.name)
     .flat_map(it => it.rows)
     .filter(it => species_called(plan, it.species) == species)
+}
+
+// The new plants that an area's three lists bring.
+fn brought(sheets: Sheets, area: Area, species: Species, plan: Plan) -> Int {
+  sheets.years
+    .flat_map(it => listed(it, area, species, plan))
+    .sum(it => if it.kind == "Replacements" { 0 } else { it.plants })
+}
+
+// Says why a species can't have its number. It's none if it has to.
+fn obstacle(species: Species, area: Area, plan: Plan) -> Text? {
+  if not species.grounds.has(area.ground) {
+    return "that species is unsuited to {area.ground.name} ground"
+  }
+
+  suited = plan.catalogue.filter(it => it.grounds.has(area.ground))
+  left = spots_in(area) - suited.sum(it => asked_for(it, area))
+  spots = "{spots_in(area).with_commas()} {if spots_in(area) == 1 { "spot" } else { "spots" }}"
+  if left < 0 { return "its exact numbers come to more than its {spots}" }
+  if left == 0 or suited.any(it => asked_for(it, area) == 0 and (area.mix.get(it.id) else 0) > 0) {
+    return none
+  }
+
+  "no other species has parts to fill the rest of its {spots}"
+}
+
+fn missed_number_warnings(sheets: Sheets, area: Area, plan: Plan) -> List<Text> {
+  var warnings = List<Text>()
+  for species in plan.catalogue {
+    (asked, given) = (asked_for(species, area), brought(sheets, area, species, plan))
+    if asked == 0 or given == asked { continue }
+    cause = obstacle(species, area, plan) else panic("a number is met if it can be")
+    warnings.push(
+      "{area.name} gets {given.with_commas()} {species.name}, not the {asked.with_commas()} asked for, because {cause}."
+    )
+  }
+
+  warnings
+}
+
+fn expect_funder_is_told_of_just_the_numbers_that_are_met(sheets: Sheets, plan: Plan) {
+  for place, area in planted_areas(plan) {
+    met = plan.catalogue
+      .filter(
+        it => asked_for(it, area) > 0 and asked_for(it, area) == brought(sheets, area, it, plan)
+      )
+      .map(it => "{asked_for(it, area).with_commas()} {it.name}")
+    sentence = if met.is_empty() { "" } else { " It has exactly {met.join(", ")}." }
+    expect sheets.assumptions[place].replace(" and ", ", ").ends_with("are lost.{sentence}")
+  }
 }
 
 // What was entered for a species, beside what the area's lists had planted by then.
@@ -126,9 +192,14 @@ fn expect_each_sheet_warns_of_just_the_areas_at_fault(sheets: Sheets, plan: Plan
     .map(
       it => "These figures leave out {it.name}, because its mix has no species for {it.ground.name} ground."
     )
-  short = sheets.years[0].dockets.filter_map(it => shelter_warning(it, plan))
+  var planted = List<Text>()
+  for place, area in planted_areas(plan) {
+    planted.append(missed_number_warnings(sheets, area, plan))
+    if shelter_warning(sheets.years[0].dockets[place], plan) is some(short) { planted.push(short) }
+  }
+
   overcounts = overcount_warnings(sheets, plan)
-  for alerts in sheets.alerts { expect alerts == left_out + short + overcounts }
+  for alerts in sheets.alerts { expect alerts == left_out + planted + overcounts }
 }
 
 fn expect_lists_promise_only_the_shelter_that_is_planted(sheets: Sheets, plan: Plan) {
@@ -155,7 +226,7 @@ fn expect_lists_promise_only_the_shelter_that_is_planted(sheets: Sheets, plan: P
 // Each year, a spot has either been planted or is left open for the species that later fills it.
 fn expect_counts_add_up_to_spots(sheets: Sheets, plan: Plan) {
   for place, area in planted_areas(plan) {
-    spots = area.square_metres * 10_000 / area.spacing.units / area.spacing.units
+    spots = spots_in(area)
     dockets = sheets.years.map(it => copy it.dockets[place])
     for at, docket in dockets {
       planted = dockets[..at + 1].flat_map(new_rows).sum(it => it.plants)
@@ -333,7 +404,7 @@ fn expect_totals_add_up_the_years(sheets: Sheets, plan: Plan) {
   expect sheets.headline.trays == sheets.years.flat_map(it => it.order).sum(it => it.trays)
 }
 
-fn expect_sound_sheets(tab: BrowserTab, plan: Plan) {
+fn expect_sound_sheets(tab: BrowserTab, plan: Plan) -> ignorable Sheets {
   sheets = read_sheets(tab)
   expect_each_area_is_listed_or_named_as_left_out(sheets, plan)
   expect_each_sheet_warns_of_just_the_areas_at_fault(sheets, plan)
@@ -352,6 +423,8 @@ fn expect_sound_sheets(tab: BrowserTab, plan: Plan) {
   expect_budget_pays_for_what_it_buys(sheets, plan.rates)
   expect_hours_match_the_lists(sheets, plan.rates)
   expect_totals_add_up_the_years(sheets, plan)
+  expect_funder_is_told_of_just_the_numbers_that_are_met(sheets, plan)
+  sheets
 }
 
 test "the sheets of hand-made plans keep the rules, and agree" {
@@ -379,6 +452,17 @@ test "the sheets of generated plans with counts keep the rules, and agree" {
   set_time_limit(5m)
   plan = counted_plan(each(0..counted_seeds))
   expect_sound_sheets(open_plan(plan), plan)
+}
+
+test "with exact numbers, the sheets agree, and each mix shows the new plants on its lists" {
+  set_time_limit(5m)
+  plan = exact_plan(each(0..exact_seeds))
+  tab = open_plan(plan)
+  sheets = expect_sound_sheets(tab, plan)
+  for area in plan.areas {
+    on_lists = plan.catalogue.map(it => (copy it.name, brought(sheets, area, it, plan)))
+    expect read_mix(tab, area.name) == on_lists.filter(it => it.1 > 0)
+  }
 }
 
 test "the sheets follow a change to a species' ground, and its undoing" {

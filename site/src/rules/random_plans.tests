@@ -6,6 +6,7 @@ import ./plan { Plan }
 import ./rates { Rates }
 import ./species { Counting, Form, Ground, Nzd, Species, Year }
 import ./budget
+import ./requests
 import ./tally
 
 // The seeds from 0 up to this are tried on every run.
@@ -115,6 +116,42 @@ pub fn counted_plan(seed: Int) -> Plan {
   }
 
   plan
+}
+
+// The seeds from 0 up to this are tried with exact numbers, and counts too.
+pub const exact_seeds = 20
+
+// The numbers take no notice of the spots, the ground or the mix, as in a file that was edited.
+pub fn exact_plan(seed: Int) -> Plan {
+  var rng = random.new(2000 + seed), plan = counted_plan(seed)
+  for area_id in plan.areas.map(it => it.id) {
+    for species_id in plan.catalogue.map(it => it.id) {
+      if rng.chance(0.6) { continue }
+      exact = one_of(edit rng, [1, 1, 3, 24, 1200])
+      plan.change_area(area_id, it => it.set_exact(species_id, exact))
+      if rng.chance(0.3) { plan.change_area(area_id, it => it.mix[species_id] = 0) }
+    }
+  }
+
+  plan
+}
+
+test "the exact seeds reach each of the odd cases" {
+  plans = List.filled_by(exact_seeds, seed => exact_plan(seed))
+  plantings =
+    plans.flat_map(plan => plan.order().plantings.map(it => (copy it, copy plan.catalogue)))
+  missed = plantings.flat_map(it => requests.missed(it.0, it.1))
+  expect missed.any(it => it.given > it.asked) and missed.any(it => 0 < it.given < it.asked)
+  expect plantings.any(
+    it => requests.missed(it.0, it.1).any(one => not one.species.suits(it.0.area.ground))
+  )
+  expect plantings.any(it => requests.met(it.0, it.1).size > 1)
+  expect plantings.any(
+    it => requests.met(it.0, it.1).any(one => it.0.area.parts_of(one.species) == 0)
+  )
+  expect plans
+    .flat_map(it => it.areas)
+    .any(area => area.exact?.any((id, _) => not area.mix.has(id)) else false)
 }
 
 test "the counted seeds reach each of the odd cases" {
