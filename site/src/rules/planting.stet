@@ -1,6 +1,6 @@
 // Fills an area's spots with species, and says in which year each plant goes in.
 import ./area { Area, Dead, Percent }
-import ./shares { Wish, apportion, share_out }
+import ./shares { Wish, apportion, is_fair, parts_in_use, rest_of, share_out }
 import ./species { Counting, Species, Year }
 
 // The spots that one species has in one area.
@@ -145,7 +145,7 @@ pub type Planting { pub readonly area: Area, pub readonly allocations: List<Allo
       and it.dead_before_third == @area.dead(it.species.id, :before_third)
   }
 
-spec fn is_wanted(species: Species, area: Area) -> Bool {
+pub spec fn is_wanted(species: Species, area: Area) -> Bool {
   (area.parts_of(species) > 0 or area.exact_of(species.id) is not none)
     and species.grounds.has(area.ground)
 }
@@ -161,16 +161,9 @@ pub spec fn follows_mix(planting: Planting, catalogue: [Species]) -> Bool {
 
   area = planting.area
   wanted = catalogue.filter(it => is_wanted(it, area))
-  whole = wanted.sum(it => if area.exact_of(it.id) is none { Int(area.parts_of(it)) } else { 0 })
-  left = area.spots() - wanted.sum(it => Int(area.exact_of(it.id) else 0))
-  planting.allocations.map(it => it.species) == wanted and every it in planting.allocations {
-    match area.exact_of(it.species.id) {
-      some(exact) if left < 0 => it.spots <= exact
-      some(exact) if left > 0 and whole == 0 => it.spots >= exact
-      some(exact) => it.spots == exact
-      none if left < 0 => it.spots == 0
-      none => -whole < left * area.parts_of(it.species) - it.spots * whole < whole
-    }
+  wishes = wanted.map(it => wish_for(it, area))
+  planting.allocations.map(it => it.species) == wanted and every i, it in planting.allocations {
+    is_fair(it.spots, wishes[i], rest_of(area.spots(), wishes), parts_in_use(wishes))
   }
 }
 
@@ -181,18 +174,21 @@ pub spec fn is_apportioned(planting: Planting) -> Bool {
 
   area = planting.area
   spots = planting.allocations.map(it => it.spots)
-  parts = planting.allocations.map(it => Int(area.parts_of(it.species)))
-  spots.size > 0
-    and spots == share_out(area.spots(), planting.allocations.map(it => wish_for(it.species, area)))
-    and if area.exact is none { parts.sum() > 0 and spots == apportion(area.spots(), parts) }
+  wishes = planting.allocations.map(it => wish_for(it.species, area))
+  parts = wishes.map(it => Int(it.parts))
+  wishes.size > 0
+    and wishes.all(it => it.exact is not none or it.parts > 0)
+    and spots == share_out(area.spots(), wishes)
+    and if wishes.all(it => it.exact is none) {
+      parts.sum() > 0 and spots == apportion(area.spots(), parts)
+    }
 }
 
-fn wish_for(species: Species, area: Area) -> Wish {
-  if area.exact_of(species.id) is some(exact) {
-    Wish { exact }
-  } else {
-    Wish { parts: area.parts_of(species) }
-  }
+pub fn wish_for(species: Species, area: Area) -> Wish {
+  // The claims about shares go by this, so it has to be just what was entered.
+  claim result.exact == area.exact_of(species.id) and result.parts == area.parts_of(species)
+
+  Wish { exact: area.exact_of(species.id), parts: area.parts_of(species) }
 }
 
 // Shares an area's spots among the species in its mix that suit its ground. Returns none if there
@@ -211,7 +207,8 @@ pub fn plant(area: Area, catalogue: [Species]) -> Planting? {
     it => (area.parts_of(it) > 0 or area.exact_of(it.id) is not none) and it.suits(area.ground)
   )
   if chosen.is_empty() { return none }
-  counts = share_out(area.spots(), chosen.map(it => wish_for(it, area)))
+  wishes = chosen.map(it => wish_for(it, area))
+  counts = share_out(area.spots(), wishes)
   var allocations = List<Allocation>()
   for at, species in chosen {
     year = if area.is_sheltered { Year.first } else { species.earliest_year }
@@ -225,6 +222,14 @@ pub fn plant(area: Area, catalogue: [Species]) -> Planting? {
     })
   }
 
+  prove allocations.map(it => it.spots) == counts
+  prove identical(allocations.map(it => wish_for(it.species, area)), wishes)
+  prove identical(catalogue.filter(it => is_wanted(it, area)), chosen)
+  prove identical(catalogue.filter(it => is_wanted(it, area)).map(it => wish_for(it, area)), wishes)
+  prove every i, it in allocations {
+    is_fair(it.spots, wishes[i], rest_of(area.spots(), wishes), parts_in_use(wishes))
+  }
+
   Planting { area, allocations }
 }
 
@@ -232,8 +237,35 @@ pub fn Planting.allocation_of(self, species_id: Int) -> Allocation? {
   @allocations.first_where(it => it.species.id == species_id)
 }
 
+// A list calls a row's plants new in its own year, and replacements after that.
+pub spec fn Allocation.new_of(self, species_id: Int, year: Year) -> Int {
+  if @species.id == species_id and @year == year { @scheduled(year) } else { 0 }
+}
+
 // The plants that the mix shows for a species.
 pub fn Planting.spots_of(self, species_id: Int) -> Int {
+  // They're just the new plants on the rows of the three drop-off lists.
+  claim result
+    == @due(:first).sum(it => it.new_of(species_id, :first))
+      + @due(:second).sum(it => it.new_of(species_id, :second))
+      + @due(:third).sum(it => it.new_of(species_id, :third))
+
+  prove every it in @allocations {
+    (if it.species.id == species_id { it.spots } else { 0 })
+      == it.new_of(species_id, :first)
+        + it.new_of(species_id, :second)
+        + it.new_of(species_id, :third)
+  }
+
+  prove @allocations.sum(it => if it.species.id == species_id { it.spots } else { 0 })
+    == @allocations.sum(it => it.new_of(species_id, :first))
+      + @allocations.sum(it => it.new_of(species_id, :second))
+      + @allocations.sum(it => it.new_of(species_id, :third))
+  prove every year: Year {
+    @due(year).sum(it => it.new_of(species_id, year))
+      == @allocations.sum(it => it.new_of(species_id, year))
+  }
+
   @allocations.sum(it => if it.species.id == species_id { it.spots } else { 0 })
 }
 
@@ -275,6 +307,10 @@ pub fn Planting.due(self, year: Year) -> List<Allocation> {
   claim result.sum(it => it.plants(year)) == @listed(year)
   claim every id: Int {
     result.sum(it => if it.species.id == id { it.plants(year) } else { 0 }) == @listed_of(id, year)
+  }
+
+  claim every id: Int {
+    result.sum(it => it.new_of(id, year)) == @allocations.sum(it => it.new_of(id, year))
   }
 
   claim every it in result { @allocations.has(it) and it.plants(year) > 0 }

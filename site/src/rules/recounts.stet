@@ -3,7 +3,7 @@ import ./area { Area }
 import ./budget { costs, work }
 import ./order { Order }
 import ./plan { Plan }
-import ./planting { Planting, can_be_filled, follows_mix, is_apportioned }
+import ./planting { Planting, can_be_filled, follows_mix, is_apportioned, is_wanted, wish_for }
 import ./rates { Rates }
 import ./species { Counting, Species, Year }
 import ./supplies { guarded, minutes_of_work, mulched }

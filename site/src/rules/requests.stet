@@ -16,10 +16,26 @@ fn requests(planting: Planting, catalogue: [Species]) -> List<Request> {
 }
 
 pub fn met(planting: Planting, catalogue: [Species]) -> List<Request> {
+  claim result.map(it => it.species) == catalogue.filter(
+    it => planting.area.exact_of(it.id) is some(asked) and asked == planting.spots_of(it.id)
+  )
+
+  // The funder is never told of a number that the area doesn't get.
+  claim every it in result { it.asked == planting.spots_of(it.species.id) }
+
   requests(planting, catalogue).filter(it => it.given == it.asked)
 }
 
 // The numbers that gave way, so that the spots are all filled with species that suit them.
 pub fn missed(planting: Planting, catalogue: [Species]) -> List<Request> {
+  // None gives way unnoticed.
+  claim result.map(it => it.species) == catalogue.filter(
+    it => planting.area.exact_of(it.id) is some(asked) and asked != planting.spots_of(it.id)
+  )
+  claim every it in result {
+    planting.area.exact_of(it.species.id) == it.asked
+      and it.given == planting.spots_of(it.species.id)
+  }
+
   requests(planting, catalogue).filter(it => it.given != it.asked)
 }

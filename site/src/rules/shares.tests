@@ -20,9 +20,9 @@ test "moving one plant would never make a split closer" (total: u16, first: u8, 
   expect (owed.max() else 0) - (owed.min() else 0) <= whole
 }
 
-fn exactly(number: Int) -> Wish { Wish { exact: number } }
+fn exactly(number: Exact) -> Wish { Wish { exact: number } }
 
-fn parts(number: Int) -> Wish { Wish { parts: number } }
+fn parts(number: Parts) -> Wish { Wish { parts: number } }
 
 test "exact numbers come first, and parts share the rest" {
   expect share_out(100, [parts(1), exactly(24), parts(2)]) == [25, 24, 51]

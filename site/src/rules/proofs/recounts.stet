@@ -47,10 +47,15 @@ proof fn plantings_agree(a: Planting, b: Planting, catalogue: [Species], year: Y
   require is_apportioned(a) and is_apportioned(b)
   claim are_alike(a, b, year)
 
+  prove every it in catalogue { is_wanted(it, a.area) == is_wanted(it, b.area) }
+  prove identical(
+    catalogue.filter(it => is_wanted(it, a.area)),
+    catalogue.filter(it => is_wanted(it, b.area)),
+  )
   prove a.allocations.map(it => it.species) == b.allocations.map(it => it.species)
   prove identical(
-    a.allocations.map(it => Int(a.area.parts_of(it.species))),
-    b.allocations.map(it => Int(b.area.parts_of(it.species))),
+    a.allocations.map(it => wish_for(it.species, a.area)),
+    b.allocations.map(it => wish_for(it.species, b.area)),
   )
 }
 
