@@ -124,7 +124,7 @@ proof fn batches_agree(a: Purchase, b: Purchase, holds_leftovers: Bool, year: Ye
 
   // Each year starts with what the one before held, so they agree in turn.
   trays_agree(a.batch(:first), b.batch(:first))
-  trays_agree(a.batch(:second), b.batch(:second))
+  trays_agree(a.batch(:second), b.batch(:second))  // The prover can do without this one.
   trays_agree(a.batch(:third), b.batch(:third))
 }
 
@@ -170,11 +170,6 @@ proof fn loads_agree(a: Planting, b: Planting, year: Year) {
   claim have_same_load(a, b, year)
 
   rows_agree(a, b, year)
-  sums_agree(a.allocations, b.allocations, it => if it.species.needs_guard and it.year == year {
-    it.spots
-  } else {
-    0
-  })
 }
 
 proof fn costs_agree(a: Order, b: Order, rates: Rates, year: Year) {
