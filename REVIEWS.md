@@ -34,3 +34,52 @@ README.md allows each of these, but they could hurt. Each starts from the exampl
 5. **Should names that differ only in their inner spaces be refused?** Rename Upper bank to
    "Stream edge" with two spaces between the words. It's accepted, and two drop-off lists are then
    both headed "Stream edge".
+
+## 2027-01-08, a second look (a9970e1)
+
+**One bug found.** This looked where the review above didn't, on the built page in Chromium.
+
+### The bug: scrolling on a phone changes the mix
+
+- **Input.** Open the example on a touch screen 390 px wide, and choose Upper bank. Put a finger on
+  the middle of Māhoe's slider, well away from its knob, and swipe straight up or down to scroll.
+- **Right answer.** The page scrolls, and the plan stays as it was: Māhoe has 15 parts and 60 plants,
+  and the cost is $8,491.87. SPEC.md has the coordinator choose the proportions, and TICKET.md says
+  that the row must be easy to use on a phone.
+- **What it did.** The page scrolls, and Māhoe also jumps to 50 parts and 148 plants, taken from the
+  other species. The cost becomes $8,715.87, and that's saved. There's no warning, and the cost and
+  Undo are off the screen. Undo mends it, but only until a reload. Each row's slider spans nearly
+  half of the screen's width, so it's easy to land on one.
+
+It was seen with Chromium's touch emulation, and not on a real phone. A swipe that starts off the
+sliders changes nothing. A bare slider on an empty page jumps in the same way.
+
+### What else was tried
+
+- 2,700 random clicks and entries, in 18 runs over the screens and their forms. The Site, Species and
+  Losses fields always showed what was saved. Undoing every step gave the example, and redoing them
+  and reloading gave the same plan and budget.
+- Ctrl+Z in a field, outside one and in a dialog. A slider's drag as one step of Undo.
+- The species picker by keyboard, with macrons left off and unsuited species. Editing prices while
+  the table is sorted by them. Odd sizes, spacings and percentages.
+- A plan saved by an early version (f624aa4), from the browser and from a file. An edit in a tab that
+  still runs the version before exact numbers, which doesn't erase one. Back, after another tab's edit.
+- Blocked storage, which is warned of. Names like formulas, and with commas and quotes, in the CSV.
+- PDFs in dark mode, with trays of 72 and 500, and of 260 species in 30 areas.
+- At 320 px the top bar is 32 px too wide, which does no harm to the figures.
+
+### For the owner to decide
+
+The five questions above are still open. Each of these starts from the example too.
+
+6. **Should a year that's been planted stay as it was?** A count never changes an earlier year, but
+   other edits do, and later orders then rest on a year 1 that didn't happen. Neither of these warns.
+   - Year 1's list for Windy terrace leaves 23 spots open for Tōtara. Count 10 Kānuka dead there, and
+     then ask for exactly 50 Tōtara. Year 2's list brings 50 for those 23 spots, and the tally says
+     that 69 Kānuka were planted, where year 1's list had 80.
+   - Hold leftovers, so that year 1 keeps 16 Kānuka. If the nursery then moves to trays of 72, and
+     you enter that, year 2 counts on 25 held plants and orders none. It needs 20, and you have 16.
+7. **Should a suggested mix depend on the botanical name's exact text?** Change Kānuka's to "Kunzea
+   ericoides". New exposed areas and "Use the suggested mix" then leave it out without a word, though
+   it was 35 of their 100 parts. Or add "Mānuka (PB3)" for dry ground, with Mānuka's botanical name.
+   A new dry area gets both, which is 40% mānuka in place of 25%. README.md doesn't mention this.
