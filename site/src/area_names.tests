@@ -1,7 +1,9 @@
 // A driver tells the drop-off lists apart by their areas' names.
+import json
 import test_tabs { BrowserTab, css, open_tab }
 import ./page_helpers { enter, headline, open_file }
 import ./rules/fixtures
+import ./rules/starters
 
 with test_tabs
 
@@ -20,6 +22,23 @@ test "an area can't be given another's name, though it can respell its own" {
   expect tab.value("Area name") == "Stream edge" and tab.is_disabled("Undo")
   enter(tab, "Area name", "STREAM EDGE")
   expect names(tab) == ["STREAM EDGE", "Upper bank", "Windy terrace"]
+}
+
+test "an extra space between words doesn't make another area's name a new one" {
+  tab = open_tab("/")
+  tab.click("Edit Upper bank")
+  enter(tab, "Area name", "Stream  edge")
+  expect tab.value("Area name") == "Upper bank" and tab.is_disabled("Undo")
+  expect tab.is_visible("There's already an area called Stream edge.")
+  enter(tab, "Area name", "Streamedge")
+  expect names(tab) == ["Stream edge", "Streamedge", "Windy terrace"]
+}
+
+test "a file's name that differs only by an extra space is numbered" {
+  tab = open_tab("/")
+  open_file(tab, json.encode(starters.example_plan()).replace("Upper bank", "Stream  edge"))
+  tab.click("Edit Stream edge 2")
+  expect tab.value("Area name") == "Stream  edge 2" and headline(tab)[0] == "$8,491.87"
 }
 
 test "a new area skips a name that's taken" {

@@ -43,6 +43,14 @@ test "a species of one's own can be added and planted" {
   expect rows(tab, "order-3").last() == "Pukatea | 8 × 10 | 80 | 77 | 3 |  | $8.00 | $640.00"
 }
 
+test "an extra space between words doesn't make a new species" {
+  tab = open_tab("/")
+  for label in ["Species", "New species", css("dialog label", text: "Wet")] { tab.click(label) }
+  enter(tab, "Name", "Tī  kōuka")
+  expect tab.texts(css("dialog .alert")) == ["There's already a species called Tī kōuka."]
+  expect tab.stored(:unsent, "plan") is none
+}
+
 test "a form that's cancelled changes nothing, and starts afresh" {
   tab = open_small_plan()
   tab.click("Species")
