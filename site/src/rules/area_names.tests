@@ -49,3 +49,48 @@ test "an added area gets the lowest free number" (drawn: [Name; 6], added: Name)
   plan.add_area(Area { ..fixtures.bank(), name: added.text })
   expect plan.areas.map(it => copy it.name) == expected
 }
+
+table Word | text: Str {
+  plain    | "Tī"
+  shouted  | "TĪ"
+  distinct | "Ti"
+  joined   | "TīTī"
+}
+
+table Space | text: Str {
+  ordinary  | " "
+  no_break  | "\u{a0}"
+  tab       | "\t"
+  em        | "\u{2003}"
+}
+
+// A word, and the run of spaces that's typed after it.
+data Typed { word: Word, space: Space, more_spaces: [Space?; 2] }
+
+fn spelled(typed: [Typed?]) -> Text {
+  typed
+    .filter_map(it => it)
+    .map(
+      it => "{it.word.text}{it.space.text}{it.more_spaces.map(one => one?.text else "").join("")}"
+    )
+    .join("")
+}
+
+// What a driver reads, who can't see how the words were spaced.
+fn as_read(typed: [Typed?]) -> List<Word> {
+  typed.filter_map(it => it?.word).map(it => if it == :shouted { Word.plain } else { it })
+}
+
+test "two areas' names clash just if they read the same, however they're spaced and arrive" (
+  first: [Typed?; 2],
+  second: [Typed?; 2],
+) {
+  (taken, wanted) = (spelled(first), spelled(second))
+  var added = opened([taken]), renaming = opened([taken, "Edge"])
+  added.add_area(Area { ..fixtures.bank(), name: wanted })
+  renaming.rename_area(2, wanted)
+  for plan in [opened([taken, wanted]), added, renaming] {
+    expect plan.areas[0].name == taken
+    expect (plan.areas[1].name == wanted) == (as_read(first) != as_read(second))
+  }
+}

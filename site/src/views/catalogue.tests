@@ -51,6 +51,22 @@ test "an extra space between words doesn't make a new species" {
   expect tab.stored(:unsent, "plan") is none
 }
 
+test "no species can be renamed to look like another, however the name is spaced" {
+  set_time_limit(2m)
+  tab = open_tab("/")
+  for label in ["Species", "Edit Māhoe"] { tab.click(label) }
+  spaces = [" ", "\u{a0}", "\u{2003}"]
+  for first in spaces {
+    for second in spaces[..] + [""] {
+      enter(tab, "Name", "{second}tī{first}{second}KŌUKA{first}")
+      expect tab.has_text(css("dialog .alert"), "There's already a species called")
+    }
+  }
+
+  enter(tab, "Name", "Tīkōuka")
+  expect tab.count(css("dialog")) == 0 and tab.is_visible("Edit Tīkōuka")
+}
+
 test "a form that's cancelled changes nothing, and starts afresh" {
   tab = open_small_plan()
   tab.click("Species")
