@@ -1,7 +1,7 @@
-// Keeps areas' names apart. Like species' names, they're compared by `name_key`, which ignores
-// case.
-import unicode { name_key }
+// Keeps areas' names apart. Like species' names, they're compared by `name_key`.
+import unicode
 import ./area { Area }
+import ./names { name_key }
 
 pub fn keys_of(areas: [Area]) -> Set<Text> { Set.of(areas.map(it => name_key(it.name))) }
 

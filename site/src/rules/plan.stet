@@ -1,9 +1,9 @@
 // Everything that the coordinator enters. The order and its cost are worked out from this.
 import json { Json }
-import unicode { name_key }
 import ./area { Area, Parts }
 import ./area_names
 import ./budget { three_year_cost }
+import ./names { name_key }
 import ./order { Order }
 import ./planting { can_be_filled, follows_mix, is_apportioned }
 import ./rates { Rates }

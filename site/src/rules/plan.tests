@@ -16,6 +16,11 @@ test "a plan is read and written just as earlier versions did" {
   expect json.try_decode<Plan>(`{"name":"Bare","areas":[],"catalogue":[]}`) == Plan("Bare")
 }
 
+test "a saved plan's species open unchanged, though two read the same" {
+  text = json.encode(example_plan()).replace("Harakeke", "Tī  kōuka")
+  expect json.encode(json.decode<Plan>(text)) == text
+}
+
 test "a file that breaks a rule isn't read" {
   (good, bad) = each(
     (`"id":2,"name":"Harakeke"`, `"id":1,"name":"Harakeke"`),

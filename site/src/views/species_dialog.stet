@@ -1,6 +1,7 @@
 // The form for adding a species, or changing all that's known about one.
 import unicode
 import widgets/dialog
+import ../rules/names { name_key }
 import ../rules/species { Form, Ground, Price, Species, TraySize, Year }
 import ../state
 import ./entry { read_number }
@@ -16,8 +17,8 @@ table shelter_label(year: Year) -> Str {
 // Two species of one name couldn't be told apart on a drop-off list.
 fn problem_with(draft: Species, others: [Species]) -> Text? {
   if draft.name.is_empty() { return "Give the species a name." }
-  key = unicode.name_key(draft.name)
-  if others.any(it => unicode.name_key(it.name) == key) {
+  key = name_key(draft.name)
+  if others.any(it => name_key(it.name) == key) {
     return "There's already a species called {draft.name}."
   }
 
