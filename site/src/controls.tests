@@ -70,6 +70,8 @@ fn start_with(is_on: Bool) -> Stored {
   }
 }
 
+const suggested_for_bank = fixtures.mix([(manuka, 25), (mahoe, 15)])
+
 data Trial { tab: BrowserTab, start: Stored }
 
 fn open_trial(start: Stored, screen: Str) -> Trial {
@@ -138,7 +140,7 @@ test "each control of an area changes only what it names" {
 
   trial.enter("Add a species to the mix", "rimu", it => it.areas[1].mix[4] = 10)
   trial.click("Take Mānuka out of the mix", it => it.areas[1].mix = fixtures.mix([(mahoe, 30)]))
-  trial.click("Use the suggested mix", it => it.areas[1].mix = fixtures.mix([(mahoe, 15)]))
+  trial.click("Use the suggested mix", it => it.areas[1].mix = suggested_for_bank)
 }
 
 test "an exact number outlasts other edits, and goes only with its own species or mix" {
@@ -162,7 +164,7 @@ test "an exact number outlasts other edits, and goes only with its own species o
   })
 
   trial.click("Use the suggested mix", it => {
-    it.areas[1].mix = fixtures.mix([(mahoe, 15)])
+    it.areas[1].mix = suggested_for_bank
     it.areas[1].exact = none
   })
 }

@@ -2,6 +2,7 @@
 // not any nursery's own.
 import ./area { Area, Parts, Percent, Spacing }
 import ./area_names
+import ./names { name_key }
 import ./plan { Plan }
 import ./species { Form, Ground, Price, Species, TraySize, Year }
 
@@ -57,13 +58,22 @@ pub fn empty_plan(name: Str) -> Plan {
   plan
 }
 
-// Goes by the plan's own catalogue, in which a species may have been removed or marked afresh.
+const by_name = Map.of(Native.all, it => (name_key(it.common), it))
+const by_botanical_name = Map.of(Native.all, it => (name_key(it.botanical), it))
+
+// Either name may have been edited. If the two point to different species, its own name decides.
+fn native_for(species: Species) -> Native? {
+  by_name.get(name_key(species.name)) else by_botanical_name.get(name_key(species.botanical_name))
+}
+
+// Goes by the plan's own catalogue, in which a species may have been removed or marked afresh, or
+// be listed in several grades. The first of those that suits the ground gets all its parts.
 pub fn suggested_mix(ground: Ground, catalogue: [Species]) -> Map<Int, Parts> {
-  var mix = Map<Int, Parts>()
+  var mix = Map<Int, Parts>(), given = Set<Native>()
   for species in catalogue {
-    native = Native.all.first_where(it => it.botanical == species.botanical_name) else continue
+    native = native_for(species) else continue
     parts = native.parts_on(ground) else continue
-    if parts > 0 and species.suits(ground) { mix[species.id] = parts }
+    if parts > 0 and species.suits(ground) and given.add(native) { mix[species.id] = parts }
   }
 
   mix

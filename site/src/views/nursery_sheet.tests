@@ -89,10 +89,10 @@ test "a plan with no areas has nothing to order" {
 
 test "the spreadsheet names an area that's left out" {
   tab = open_small_plan()
-  tab.click("Add dry area")
+  tab.click("Add exposed area")
   tab.click("Nursery order")
   tab.click("Download CSV")
-  expect tab.downloads()[0].text().contains("This order leaves out Dry area 1")
+  expect tab.downloads()[0].text().contains("This order leaves out Exposed area 1")
 }
 
 fn csv_lines(tab: BrowserTab) -> List<Text> {

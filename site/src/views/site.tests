@@ -70,11 +70,11 @@ test "areas can be added, renamed, duplicated and removed" {
 
 test "an area with no suited species is named as left out, on paper too" {
   tab = open_small_plan()
-  tab.click("Add dry area")
+  tab.click("Add exposed area")
   tab.click("Budget")
   tab.set_printing(true)
   expect tab.is_visible(
-    "These figures leave out Dry area 1, because its mix has no species for dry ground."
+    "These figures leave out Exposed area 1, because its mix has no species for exposed ground."
   )
   expect headline(tab) == ["$1,882.27", "352", "60"]
 }
