@@ -1,5 +1,8 @@
+import csv
 import test_tabs { BrowserTab, css, open_tab }
-import ../page_helpers { count_dead, headline, open_plan, open_small_plan, rows, top_warnings }
+import ../page_helpers {
+  ask_for_exactly, count_dead, headline, open_plan, open_small_plan, rows, top_warnings,
+}
 import ../rules/area { Area }
 import ../rules/fixtures
 import ../rules/plan { Plan }
@@ -99,6 +102,36 @@ fn csv_lines(tab: BrowserTab) -> List<Text> {
   tab.click("Download CSV")
   download = tab.downloads().last() else panic("the CSV was downloaded")
   download.text().replace("\"", "").lines().map(line => "{line}")
+}
+
+// The rows of one cell that each of the four spreadsheets ends with.
+fn closing_notes(tab: BrowserTab) -> List<List<Text>> {
+  tab.click("Nursery order")
+  var notes = List<List<Text>>()
+  for label in ["All years", "Year 1", "Year 2", "Year 3"] {
+    for button in [label, "Download CSV"] { tab.click(button) }
+    download = tab.downloads().last() else panic("the CSV was downloaded")
+    lines = csv.rows(download.text(), ',')
+    last_order = lines.find_last_where(it => it.size > 1) else panic("it has headings")
+    notes.push(lines[last_order + 1..].map(it => copy it[0]))
+  }
+
+  notes
+}
+
+test "every spreadsheet ends by naming an exact number that's missed" {
+  tab = open_tab("/")
+  ask_for_exactly(tab, "24", "Kōwhai")
+  for label in ["Species", "Kōwhai suits dry ground"] { tab.click(label) }
+  expect headline(tab)[0] == "$8,113.07"
+  for notes in closing_notes(tab) {
+    expect notes == [
+      "Upper bank gets 0 Kōwhai, not the 24 asked for, because that species is unsuited to dry ground.",
+    ]
+  }
+
+  for label in ["Species", "Kōwhai suits dry ground"] { tab.click(label) }
+  expect headline(tab)[0] == "$8,414.48" and closing_notes(tab).all(it => it.is_empty())
 }
 
 fn open_held_example() -> BrowserTab {
