@@ -49,8 +49,8 @@ pub data YearSheets {
 
 pub data Sheets {
   years: List<YearSheets>,
-  // The rows of the CSV that aren't part of a year.
-  csv_notes: List<Text>,
+  // The rows that follow the order, in the CSV for all years and then in each year's own.
+  csv_notes: List<List<Text>>,
   // The alerts on each sheet, apart from those on an area's own list.
   alerts: List<List<Text>>,
   costs: BudgetTable,
@@ -85,10 +85,11 @@ pub fn read_sheets(tab: BrowserTab) -> Sheets {
   tab.click("Nursery order")
   var alerts: List<List<Text>> = [read_alerts(tab)]
   lines = download_csv(tab)
-  var years = List<YearSheets>()
+  var years = List<YearSheets>(), csv_notes: List<List<Text>> = [notes_in(lines)]
   for year in 1..=3 {
     tab.click("Year {year}")
     own_lines = download_csv(tab)
+    csv_notes.push(notes_in(own_lines))
     tab.click("All years")
     years.push(YearSheets {
       order: table_in(tab, "order-{year}").map(order_row),
@@ -113,7 +114,6 @@ pub fn read_sheets(tab: BrowserTab) -> Sheets {
     year.held = tab.texts(css("#held :is(h4, li)"))
   }
 
-  csv_notes = lines[1..].map(it => copy it[0]).filter(it => it is not "1" | "2" | "3")
   tab.click("Budget")
   alerts.push(read_alerts(tab))
   Sheets {
@@ -142,6 +142,13 @@ fn download_csv(tab: BrowserTab) -> List<List<Text>> {
   tab.click("Download CSV")
   download = tab.downloads().last() else panic("the CSV was downloaded")
   csv.rows(download.text(), ',')
+}
+
+// A note is a row of one cell, and no row of the order comes after one.
+fn notes_in(lines: [List<Text>]) -> List<Text> {
+  notes = lines[1 + lines.count(it => it[0] is "1" | "2" | "3")..]
+  expect notes.all(it => it.size == 1)
+  notes.map(it => copy it[0])
 }
 
 fn read_alerts(tab: BrowserTab) -> List<Text> { tab.texts(css(".alert:not(.docket > *)")) }

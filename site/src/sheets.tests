@@ -45,15 +45,11 @@ fn new_rows(docket: Docket) -> List<DocketRow> {
   docket.rows.filter(it => it.kind != "Replacements")
 }
 
-fn expect_each_area_is_listed_or_named_as_left_out(sheets: Sheets, plan: Plan) {
+fn expect_each_planted_area_is_listed(sheets: Sheets, plan: Plan) {
   for at, year in sheets.years {
     expect year.dockets.map(it => "{it.area}: {it.caption}") == planted_areas(plan)
       .map(it => "{it.name}: Year {at + 1} · {it.ground.label} ground · Plant {it.spacing} m apart")
   }
-
-  left_out = plan.areas.filter(it => not is_plantable(it, plan))
-  expect sheets.csv_notes
-    == left_out.map(it => "This order leaves out {it.name}, which has no suited species.")
 }
 
 // Goes by year 1's list, on which any plant but a sedge or a grass will grow tall.
@@ -111,6 +107,14 @@ fn missed_number_warnings(sheets: Sheets, area: Area, plan: Plan) -> List<Text> 
   }
 
   warnings
+}
+
+fn expect_each_csv_names_what_was_asked_for_and_is_not_ordered(sheets: Sheets, plan: Plan) {
+  left_out = plan.areas
+    .filter(it => not is_plantable(it, plan))
+    .map(it => "This order leaves out {it.name}, which has no suited species.")
+  missed = planted_areas(plan).flat_map(it => missed_number_warnings(sheets, it, plan))
+  expect sheets.csv_notes == List.filled(4, left_out + missed)
 }
 
 fn expect_funder_is_told_of_just_the_numbers_that_are_met(sheets: Sheets, plan: Plan) {
@@ -406,7 +410,8 @@ fn expect_totals_add_up_the_years(sheets: Sheets, plan: Plan) {
 
 fn expect_sound_sheets(tab: BrowserTab, plan: Plan) -> ignorable Sheets {
   sheets = read_sheets(tab)
-  expect_each_area_is_listed_or_named_as_left_out(sheets, plan)
+  expect_each_planted_area_is_listed(sheets, plan)
+  expect_each_csv_names_what_was_asked_for_and_is_not_ordered(sheets, plan)
   expect_each_sheet_warns_of_just_the_areas_at_fault(sheets, plan)
   expect_lists_promise_only_the_shelter_that_is_planted(sheets, plan)
   expect_counts_add_up_to_spots(sheets, plan)

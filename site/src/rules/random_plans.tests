@@ -145,6 +145,10 @@ test "the exact seeds reach each of the odd cases" {
   expect plantings.any(
     it => requests.missed(it.0, it.1).any(one => not one.species.suits(it.0.area.ground))
   )
+  expect plans.any(
+    plan => not plan.order().unplanted.is_empty()
+      and plan.order().plantings.any(it => not requests.missed(it, plan.catalogue).is_empty())
+  )
   expect plantings.any(it => requests.met(it.0, it.1).size > 1)
   expect plantings.any(
     it => requests.met(it.0, it.1).any(one => it.0.area.parts_of(one.species) == 0)
