@@ -1,4 +1,4 @@
-// What the page says of an exact number that can't be met.
+// What the page and the CSV say of an exact number that can't be met.
 import ../rules/area { Area }
 import ../rules/requests { Request }
 import ./words { count }
@@ -14,10 +14,11 @@ fn cause(request: Request, area: Area) -> Text {
   }
 }
 
-pub view MissedNumber(request: Request, area: Area, ...p) {
+pub fn warning(request: Request, area: Area) -> Text {
   (given, asked) = (request.given.with_commas(), request.asked.with_commas())
+  "{area.name} gets {given} {request.species.name}, not the {asked} asked for, because {cause(request, area)}."
+}
 
-  <p class="alert warning" ...>
-    "{area.name} gets {given} {request.species.name}, not the {asked} asked for, because {cause(request, area)}."
-  </p>
+pub view MissedNumber(request: Request, area: Area, ...p) {
+  <p class="alert warning" ...>{warning(request, area)}</p>
 }

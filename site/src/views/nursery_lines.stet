@@ -1,8 +1,10 @@
 // The lines of the nursery's order, for the page and for a spreadsheet.
 import csv
 import ../rules/order { Order }
-import ../rules/species { Year }
+import ../rules/requests
+import ../rules/species { Species, Year }
 import ../rules/trays { Batch, Purchase }
+import ./missed_numbers
 
 spec fn is_blank(batch: Batch) -> Bool {
   (batch.trays, batch.ordered, batch.in_hand, batch.assigned, batch.held_over, batch.spare)
@@ -39,7 +41,7 @@ pub fn bought_in(order: Order, year: Year) -> List<Purchase> {
 }
 
 // It has all the years if `chosen` is none.
-pub fn spreadsheet(order: Order, chosen: Year?) -> Text {
+pub fn spreadsheet(order: Order, catalogue: [Species], chosen: Year?) -> Text {
   var sheet = csv.Writer.for_people(',')
   sheet.write_row([
     "Year", "Species", "Botanical name", "Trays", "Plants in a tray", "Ordered", "From last year",
@@ -60,6 +62,12 @@ pub fn spreadsheet(order: Order, chosen: Year?) -> Text {
 
   for area in order.unplanted {
     sheet.write_row(["This order leaves out {area.name}, which has no suited species."])
+  }
+
+  for planting in order.plantings {
+    for request in requests.missed(planting, catalogue) {
+      sheet.write_row([missed_numbers.warning(request, planting.area)])
+    }
   }
 
   // Excel garbles macrons unless the file begins with a byte-order mark.

@@ -18,7 +18,7 @@ pub view NurserySheet() {
   live for_year = if @chosen_year is some(year) { " for year {year.number}" } else { "" }
 
   fn download() {
-    text = nursery_lines.spreadsheet(state.order, @chosen_year)
+    text = nursery_lines.spreadsheet(state.order, state.plan.catalogue, @chosen_year)
     Files.download(File([text], "{state.plan.name} order{@for_year}.csv"))
   }
 
