@@ -25,6 +25,11 @@ pub fn headline(tab: BrowserTab) -> List<Text> { tab.texts(css(".figures dt + dd
 
 pub fn top_warnings(tab: BrowserTab) -> List<Text> { tab.texts(css(".top .alert")) }
 
+// What each toast says, apart from its buttons.
+pub fn notices(tab: BrowserTab) -> List<Text> {
+  tab.texts(css(".toast")).map(it => "{it.replace("Bring it back", "").replace("×", "").trim()}")
+}
+
 // The rows of the table inside the element with this id, with a bar between their cells.
 pub fn rows(tab: BrowserTab, id: Str) -> List<Text> {
   width = tab.count(css("#{id} thead th"))
