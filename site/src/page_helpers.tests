@@ -27,7 +27,7 @@ pub fn top_warnings(tab: BrowserTab) -> List<Text> { tab.texts(css(".top .alert"
 
 // What each toast says, apart from its buttons.
 pub fn notices(tab: BrowserTab) -> List<Text> {
-  tab.texts(css(".toast")).map(it => "{it.replace("Bring it back", "").replace("×", "").trim()}")
+  tab.texts(css(".toast")).map(it => "{it.cut_text("Bring it back").0.replace("×", "").trim()}")
 }
 
 // The rows of the table inside the element with this id, with a bar between their cells.

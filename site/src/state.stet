@@ -4,14 +4,17 @@ import extra/undo { History }
 import widgets/toasts
 import ./rules/area { Area }
 import ./rules/plan { Plan }
+import ./rules/planted
 import ./rules/species { Species }
 import ./rules/starters
 import ./rules/tally
 
 var history = History<Plan>.new(max_steps: 200)
 
-// Whether the latest step is a slider's drag that's still going on.
-var is_sliding = false
+data Step { before: Plan, after: Plan }
+
+// The latest step, if it's still going on, as a slider's drag does.
+var unfinished: Step? = none
 
 // Earlier versions of the page saved here. That plan is shown until the first change.
 live earlier = storage.slot("plan", starters.example_plan())
@@ -39,15 +42,36 @@ pub fn unreadable_text() -> Text? {
 }
 
 fn forget_history() {
+  stop_sliding()
   @history.clear()
-  @is_sliding = false
 }
 
-// Makes a change as one step of the history. Returns false if it's turned down, as in `slide`.
+// Makes an edit as one step of the history. Returns false if it's turned down, as in `slide`.
 pub fn change(make_change: pure fn(edit Plan)) -> ignorable Bool {
   stop_sliding()
   is_made = slide(make_change)
   stop_sliding()
+  is_made
+}
+
+// Makes an edit that throws work away, and offers to take it back.
+pub fn discard(notice: Str, make_change: pure fn(edit Plan)) -> ignorable Bool {
+  stop_sliding()
+  is_made = slide(make_change)
+  if finish_step() is some(step) {
+    warning = planted_year_warning(step).map(it => " {it}") else ""
+    offer_to_restore("{notice}{warning}", step)
+  }
+
+  is_made
+}
+
+// Opens another plan, and offers to bring this one back.
+pub fn replace(next: Plan) -> Bool {
+  notice = "Closed “{@plan.name}”."
+  stop_sliding()
+  is_made = slide(plan => plan = copy next)
+  if finish_step() is some(step) { offer_to_restore(notice, step) }
   is_made
 }
 
@@ -70,9 +94,9 @@ pub fn slide(make_change: pure fn(edit Plan)) -> ignorable Bool {
   }
 
   @store.change(make_change)
-  if not @is_sliding and @plan != before {
-    @history.record(before)
-    @is_sliding = true
+  if @plan != before {
+    if @unfinished is none { @history.record(before) }
+    @unfinished = Step { before: @unfinished?.before else before, after: @plan }
   }
 
   true
@@ -82,24 +106,30 @@ pub fn say_turned_down() {
   toasts.show("Another tab has changed the plan, so that wasn't done.", kind: :error, duration: 8s)
 }
 
-pub fn stop_sliding() { @is_sliding = false }
+// Ends the step, and says so if it has changed a year that's been planted.
+pub fn stop_sliding() {
+  step = finish_step() else return
+  if planted_year_warning(step) is some(warning) { offer_to_restore(warning, step) }
+}
 
-// Makes a change that throws work away, and offers to take it back.
-pub fn discard(notice: Str, make_change: pure fn(edit Plan)) -> ignorable Bool {
-  before = copy @plan
-  if not change(make_change) { return false }
-  if @plan != before { offer_to_restore(notice, before, copy @plan) }
-  true
+// Ends the step with no notice. Returns none if nothing was changed.
+fn finish_step() -> ignorable Step? { @unfinished.take() }
+
+fn planted_year_warning(step: Step) -> Text? {
+  year = try planted.changed_year(step.before, step.after)
+  "That changes year {year.number}, which has been planted."
 }
 
 // Restoring is a step of its own, since the history's latest step may be something else by then.
-action offer_to_restore(notice: Text, before: Plan, after: Plan) {
+action offer_to_restore(notice: Text, step: Step) {
   restart if running
 
   if not await toasts.show_with_button(notice, "Bring it back") { return }
   @store.read_again()
-  if @plan == after {
-    change(it => it = copy before)
+  if @plan == step.after {
+    stop_sliding()
+    slide(it => it = copy step.before)
+    finish_step()
   } else {
     toasts.show("The plan has changed since then. Use Undo to step back.")
   }
@@ -110,7 +140,8 @@ pub fn undo() { travel(is_back: true) }
 pub fn redo() { travel(is_back: false) }
 
 fn travel(is_back: Bool) {
-  stop_sliding()
+  // A drag that's undone before it ends has changed nothing.
+  if is_back { finish_step() } else { stop_sliding() }
   @store.read_again()
   var shown = copy @plan
   has_moved = if is_back { @history.undo(edit shown) } else { @history.redo(edit shown) }

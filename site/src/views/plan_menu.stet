@@ -20,7 +20,7 @@ pub fn ask_for_new_plan() { @question = :name_for_new }
 pub fn ask_for_name() { @question = :new_name(state.plan.name) }
 
 fn replace_with(next: Plan) {
-  if not state.discard("Closed “{state.plan.name}”.", plan => plan = copy next) { return }
+  if not state.replace(next) { return }
   @question = none
   screens.show(:site)
 }
