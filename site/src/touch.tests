@@ -1,6 +1,9 @@
 // Scrolling never changes the plan, though a finger has to start somewhere.
-import test_tabs { BrowserTab, css, open_blank_tab }
-import ./page_helpers { headline }
+import random
+import test_tabs { BoundingBox, BrowserTab, css, open_blank_tab, wait }
+import ./page_helpers { count_dead, headline, notices, saved_plan }
+import ./rules/plan { Plan }
+import ./screens { Screen }
 
 with test_tabs
 
@@ -20,6 +23,18 @@ fn knob_at(tab: BrowserTab, parts: F64) -> F64 {
   8.0 + (tab.bounding_box(slider).width - 16.0) * parts / 100.0
 }
 
+// This leaves a finger room to move either way, and the page room to scroll.
+fn scroll_into_reach(tab: BrowserTab, box: BoundingBox) {
+  tab.scroll_by(css("body"), 0, box.y - 600.0)
+}
+
+// Returns how far down the screen the slider was.
+fn touch_slider(tab: BrowserTab, x: F64) -> ignorable F64 {
+  scroll_into_reach(tab, tab.bounding_box(slider))
+  tab.finger_down(slider, x, 8)
+  tab.bounding_box(slider).y
+}
+
 // Māhoe's slider, its field and its plants, and then the cost.
 fn mahoe(tab: BrowserTab) -> List<Text> {
   plants = tab.texts(css(".mix li:has([aria-label='{slider}']) .plants b"))
@@ -33,8 +48,7 @@ test "a swipe from a slider's middle, end or knob scrolls, and changes nothing" 
   tab = open_on_phone()
   x = knob_at(tab, each(50.0, 100.0, 15.0, 18.0))
   for (aslant, down) in [(0.0, -120.0), (0.0, 120.0), (30.0, -120.0), (-30.0, 120.0)] {
-    tab.finger_down(slider, x, 8)
-    top = tab.bounding_box(slider).y
+    top = touch_slider(tab, x)
     tab.finger_move(slider, x + aslant, 8.0 + down)
     tab.finger_up()
     expect (tab.bounding_box(slider).y - top) * down > 0.0
@@ -47,7 +61,7 @@ test "a swipe from a slider's middle, end or knob scrolls, and changes nothing" 
 
 test "a finger drags the knob sideways, as one step" {
   tab = open_on_phone()
-  tab.finger_down(slider, knob_at(tab, 15), 8)
+  touch_slider(tab, knob_at(tab, 15))
   tab.finger_move(slider, knob_at(tab, 50), 8)
   dragged: List<Text> = ["50", "50", "148 plants", "$8,715.87"]
   expect mahoe(tab) == dragged
@@ -55,4 +69,81 @@ test "a finger drags the knob sideways, as one step" {
   expect mahoe(tab) == dragged
   tab.tap("Undo")
   expect mahoe(tab) == at_first and tab.is_disabled("Undo")
+}
+
+// It has a count, so that a change would be noticed, and nothing to undo but something to redo.
+fn open_with_history() -> BrowserTab {
+  tab = open_on_phone()
+  count_dead(tab, "Mānuka", 2, "0")
+  tab.reload()
+  for label in ["Edit Upper bank", "Guards", "Undo"] { tab.click(label) }
+  tab
+}
+
+fn is_untouched(tab: BrowserTab, plan: Plan) -> Bool {
+  saved_plan(tab) == plan
+    and notices(tab) == []
+    and tab.is_disabled("Undo")
+    and tab.is_enabled("Redo")
+}
+
+test "whatever path a finger takes from a slider, it changes nothing if the page scrolls" {
+  set_time_limit(5m)
+  var rng = random.new(each(0..4)), scrolled = 0
+  tab = open_with_history()
+  (plan, shown) = (saved_plan(tab), mahoe(tab))
+  for _ in 0..10 {
+    (x, down) = (knob_at(tab, rng.float() * 100.0), if rng.chance(0.5) { 80.0 } else { -80.0 })
+    top = touch_slider(tab, x)
+
+    // It wavers as it lands, sets off at any steep angle, and then wanders.
+    tab.finger_move(slider, x + rng.float() * 28.0 - 14.0, 8)
+    tab.finger_move(slider, x + rng.float() * 120.0 - 60.0, 8.0 + down)
+    tab.finger_move(slider, x + rng.float() * 300.0 - 150.0, 8.0 + down / 2.0)
+    has_scrolled = tab.bounding_box(slider).y != top
+    tab.finger_up()
+    if has_scrolled {
+      scrolled += 1
+      expect is_untouched(tab, plan) and mahoe(tab) == shown
+    } else if saved_plan(tab) != plan {
+      for label in ["Undo", "Guards", "Undo"] { tab.click(label) }
+      wait(1m)
+    }
+  }
+
+  expect scrolled >= 5
+}
+
+test "a swipe changes nothing, whichever screen and control it starts on" {
+  set_time_limit(5m)
+  tab = open_with_history()
+  tab.click(each(Screen.all).label)
+  (plan, page, controls) =
+    (saved_plan(tab), css("body"), css(".sheet :is(input, select, button, label)"))
+
+  // Rows repeat, so it tries the first control of each size.
+  var tried = Set<Text>()
+  for at, control in tab.bounding_boxes(controls) {
+    if not tried.add("{control.width} by {control.height}") { continue }
+    scroll_into_reach(tab, tab.bounding_boxes(controls)[at])
+    x = control.x + control.width / 2.0
+    y = tab.bounding_boxes(controls)[at].y - tab.bounding_box(page).y + control.height / 2.0
+    tab.finger_down(page, x, y)
+    tab.finger_move(page, x, y - 40.0)
+    tab.finger_up()
+    expect is_untouched(tab, plan)
+  }
+}
+
+test "a swipe through the list of species picks none" {
+  tab = open_with_history()
+  plan = saved_plan(tab)
+  tab.type("Add a species to the mix", "a")
+  option = css("[role=option]", showing: "Kānuka")
+  tab.finger_down(option, 40, 20)
+  tab.finger_move(option, 40, -20)
+  tab.finger_up()
+  expect is_untouched(tab, plan)
+  tab.tap(option)
+  expect tab.is_visible("Parts of Kānuka")
 }
