@@ -13,7 +13,7 @@ var history = History<Plan>.new(max_steps: 200)
 
 data Step { before: Plan, after: Plan }
 
-// The latest step, if it's still going on, as a slider's drag does.
+// A step that's still going on, as a slider's drag does. It joins the history when it ends.
 var unfinished: Step? = none
 
 // Earlier versions of the page saved here. That plan is shown until the first change.
@@ -29,8 +29,8 @@ pub live order = @plan.order()
 pub live counted = tally.counted(@order, @plan.areas)
 pub live is_example = @plan.name == starters.example_plan().name
 pub live is_unreadable = @store.is_unreadable or (@store.found is none and @earlier.is_unreadable)
-pub live can_undo = @history.can_undo()
-pub live can_redo = @history.can_redo()
+pub live can_undo = @history.can_undo() or @unfinished is not none
+pub live can_redo = @history.can_redo() and @unfinished is none
 
 // The text that `is_unreadable` is about. Returns none if it has gone from the browser since.
 pub fn unreadable_text() -> Text? {
@@ -94,11 +94,8 @@ pub fn slide(make_change: pure fn(edit Plan)) -> ignorable Bool {
   }
 
   @store.change(make_change)
-  if @plan != before {
-    if @unfinished is none { @history.record(before) }
-    @unfinished = Step { before: @unfinished?.before else before, after: @plan }
-  }
-
+  step = Step { before: @unfinished?.before else before, after: @plan }
+  @unfinished = if step.before == step.after { none } else { step }
   true
 }
 
@@ -113,7 +110,17 @@ pub fn stop_sliding() {
 }
 
 // Ends the step with no notice. Returns none if nothing was changed.
-fn finish_step() -> ignorable Step? { @unfinished.take() }
+fn finish_step() -> ignorable Step? {
+  step = try @unfinished.take()
+  @history.record(step.before)
+  step
+}
+
+// Puts the plan back as it was before the drag, and leaves the history alone.
+pub fn abandon_slide() {
+  step = copy (@unfinished else return)
+  slide(plan => plan = copy step.before)
+}
 
 fn planted_year_warning(step: Step) -> Text? {
   year = try planted.changed_year(step.before, step.after)

@@ -51,7 +51,7 @@ test "a swipe from a slider's middle, end or knob scrolls, and changes nothing" 
     top = touch_slider(tab, x)
     tab.finger_move(slider, x + aslant, 8.0 + down)
     tab.finger_up()
-    expect (tab.bounding_box(slider).y - top) * down > 0.0
+    expect (tab.bounding_box(slider).y - top) / down > 0.5
     expect mahoe(tab) == at_first and tab.is_disabled("Undo")
   }
 
@@ -93,14 +93,20 @@ test "whatever path a finger takes from a slider, it changes nothing if the page
   tab = open_with_history()
   (plan, shown) = (saved_plan(tab), mahoe(tab))
   for _ in 0..10 {
-    (x, down) = (knob_at(tab, rng.float() * 100.0), if rng.chance(0.5) { 80.0 } else { -80.0 })
+    (x, down) = (knob_at(tab, rng.float() * 100.0), if rng.chance(0.5) { 50.0 } else { -50.0 })
     top = touch_slider(tab, x)
+    page_top = tab.bounding_box(css("body")).y
 
     // It wavers as it lands, sets off at any steep angle, and then wanders.
     tab.finger_move(slider, x + rng.float() * 28.0 - 14.0, 8)
-    tab.finger_move(slider, x + rng.float() * 120.0 - 60.0, 8.0 + down)
-    tab.finger_move(slider, x + rng.float() * 300.0 - 150.0, 8.0 + down / 2.0)
-    has_scrolled = tab.bounding_box(slider).y != top
+    tab.finger_move(slider, x + rng.float() * 80.0 - 40.0, 8.0 + down)
+    tab.finger_move(slider, rng.float() * 300.0, 8.0 + down)
+
+    // A sideways drag can bring up a warning or a button, which pushes these two apart.
+    // Only a scroll moves both the same way.
+    (moved, page_moved) =
+      (tab.bounding_box(slider).y - top, tab.bounding_box(css("body")).y - page_top)
+    has_scrolled = moved.abs() >= 1.0 and moved * page_moved > 0.0
     tab.finger_up()
     if has_scrolled {
       scrolled += 1
@@ -146,4 +152,44 @@ test "a swipe through the list of species picks none" {
   expect is_untouched(tab, plan)
   tab.tap(option)
   expect tab.is_visible("Parts of Kānuka")
+}
+
+test "a drag that the browser takes over is put back" {
+  tab = open_with_history()
+  (plan, shown) = (saved_plan(tab), mahoe(tab))
+  touch_slider(tab, knob_at(tab, 15))
+  tab.finger_move(slider, knob_at(tab, 50), 8)
+  expect tab.value("Parts of Māhoe") == "50"
+  tab.cancel_touch()
+  expect is_untouched(tab, plan) and mahoe(tab) == shown
+}
+
+test "a finger's drag, however short, gets its notice when it lifts" {
+  tab = open_with_history()
+  touch_slider(tab, knob_at(tab, 20))
+  tab.finger_move(slider, knob_at(tab, 20) + each(6.0, 60.0), 8)
+  expect notices(tab) == []
+  tab.finger_up()
+  expect notices(tab) == ["That changes year 1, which has been planted."]
+  expect tab.value(slider) == tab.value("Parts of Māhoe") and tab.value(slider) != "15"
+}
+
+test "a swipe saves nothing, even for a moment, and the mouse and the keys work after it" {
+  tab = open_on_phone()
+  touch_slider(tab, knob_at(tab, 50))
+  tab.finger_move(slider, knob_at(tab, 50), -80)
+  expect mahoe(tab) == at_first
+  tab.finger_up()
+  expect tab.stored(:unsent, "plan") is none
+  tab.press_in(slider, "right")
+  expect tab.value("Parts of Māhoe") == "16"
+  tab.point_at(slider, knob_at(tab, 50), 8)
+  tab.click(slider)
+  expect tab.value("Parts of Māhoe") == "50"
+}
+
+test "after a tap on the track, the slider shows what the plan has" {
+  tab = open_on_phone()
+  tab.tap(slider)
+  expect tab.value(slider) == tab.value("Parts of Māhoe")
 }

@@ -14,6 +14,7 @@ import ./field { NumberInput }
 import ./marks { SpeciesName }
 import ./missed_numbers { MissedNumber }
 import ./shelter
+import ./slider { Slider }
 import ./words { count }
 
 // The parts that a species has when it's first added.
@@ -74,16 +75,13 @@ view MixRow(area: Area, species: Species, planting: Planting?) {
       }
     </div>
     if species.suits(area.ground) {
-      <input
-        type="range"
+      <Slider
         aria-label="Share of {species.name}"
-        min="0"
-        max="100"
-        value={parts}
+        parts={parts}
         disabled={is_exact}
-        on.input={state.slide(plan => plan.change_area(area.id, it => it.mix[species.id] = value))}
-        on.change={state.stop_sliding()}
-        on.blur={state.stop_sliding()}
+        on.slide={state.slide(plan => plan.change_area(area.id, it => it.mix[species.id] = value))}
+        on.stop={state.stop_sliding()}
+        on.abandon={state.abandon_slide()}
       />
       <label>
         <span>"Parts"</span>
