@@ -11,7 +11,6 @@ li {
 }
 
 .who { display: flex; flex-wrap: wrap; align-items: center; justify-content: space-between; gap: 0.25rem 0.5rem; }
-input { width: 100%; min-width: 0; }
 label { gap: 0; text-align: right; }
 label span { color: var(--muted-foreground); font-size: 0.8rem; }
 label :global(input) { width: 100%; min-width: 0; text-align: right; }
