@@ -1,7 +1,7 @@
 // A driver tells the drop-off lists apart by their areas' names.
 import json
 import test_tabs { BrowserTab, css, open_tab }
-import ./page_helpers { enter, headline, open_file }
+import ./page_helpers { cost, enter, headline, open_file }
 import ./rules/fixtures
 import ./rules/starters
 
@@ -38,7 +38,7 @@ test "a file's name that differs only by an extra space is numbered" {
   tab = open_tab("/")
   open_file(tab, json.encode(starters.example_plan()).replace("Upper bank", "Stream  edge"))
   tab.click("Edit Stream edge 2")
-  expect tab.value("Area name") == "Stream  edge 2" and headline(tab)[0] == "$8,491.87"
+  expect tab.value("Area name") == "Stream  edge 2" and cost(tab) == "$8,491.87"
 }
 
 test "a new area skips a name that's taken" {

@@ -1,7 +1,9 @@
 // Asking for an exact number of a species. These start from the example, which costs $8,491.87.
+// Upper bank's mix is Tī kōuka, Mānuka, Karamū, Koromiko, Kōwhai, Māhoe and Tītoki.
 import test_tabs { BrowserTab, css, open_tab }
 import ./page_helpers {
-  ask_for_exactly, count_dead, enter, headline, open_file, open_plan, rows, top_warnings,
+  ask_for_exactly, cost, count_dead, enter, headline, mix_plants, open_file, open_plan, rows,
+  top_warnings,
 }
 import ./rules/fixtures
 
@@ -13,13 +15,6 @@ fn open_with_24_kowhai() -> BrowserTab {
   tab = open_tab("/")
   ask_for_exactly(tab, "24", "Kōwhai")
   tab
-}
-
-fn cost(tab: BrowserTab) -> Text { headline(tab)[0] }
-
-// Upper bank's are Tī kōuka, Mānuka, Karamū, Koromiko, Kōwhai, Māhoe and Tītoki.
-fn mix_plants(tab: BrowserTab) -> List<Int> {
-  tab.texts(css(".mix .plants b")).filter_map(it => it.cut(' ').0.to_int())
 }
 
 // The cells after a species' name, in its row of a table.

@@ -1,8 +1,6 @@
 // A count outlasts the edits that leave fewer planted, and is named wherever someone will look.
 import test_tabs { BrowserTab, css, open_tab }
-import ./page_helpers {
-  count_dead, enter, headline, open_small_plan, rows, saved_plan, top_warnings,
-}
+import ./page_helpers { cost, count_dead, enter, open_small_plan, rows, saved_plan, top_warnings }
 import ./screens { Screen }
 
 with test_tabs
@@ -38,7 +36,7 @@ test "a count above the number planted is warned of on every screen, and on pape
 test "only the number planted is replaced, until the area grows again" {
   tab = open_counted()
   enter(tab, "Size", "450")
-  expect headline(tab)[0] == "$7,238.25"
+  expect cost(tab) == "$7,238.25"
   for label in ["Drop-off lists", "Year 2"] { tab.click(label) }
   expect rows(tab, "docket-2")[1]
     == "Mānuka Leptospermum scoparium | 50 | 1 tray + 2 | Replacements"
@@ -48,20 +46,20 @@ test "only the number planted is replaced, until the area grows again" {
   enter(tab, "Size", "540")
   expect tab.is_visible("60 plants") and top_warnings(tab) == []
   enter(tab, "Size", "900")
-  expect headline(tab)[0] == "$8,652.60" and top_warnings(tab) == []
+  expect cost(tab) == "$8,652.60" and top_warnings(tab) == []
 }
 
 test "a species that leaves the mix keeps its row until the count is cleared" {
   tab = open_counted()
   tab.click("Take Mānuka out of the mix")
-  expect top_warnings(tab) == [only(0)] and headline(tab)[0] == "$8,436.81"
+  expect top_warnings(tab) == [only(0)] and cost(tab) == "$8,436.81"
   tab.click("Losses")
   expect rows(tab, "tally-2")[1] == "Mānuka Leptospermum scoparium | 0 | 0 | "
   expect tab.value(manuka_field) == "60"
   tab.type(manuka_field, "")
   tab.press("tab")
   expect top_warnings(tab) == [] and not tab.is_visible(manuka_field)
-  expect tab.is_focused("Dead Karamū in Upper bank") and headline(tab)[0] == "$8,436.81"
+  expect tab.is_focused("Dead Karamū in Upper bank") and cost(tab) == "$8,436.81"
 }
 
 test "a count is kept when its species waits, or its whole area is left unplanted" {
@@ -86,7 +84,7 @@ test "deleting a species removes its count, and Undo brings both back" {
   expect top_warnings(tab) == [] and not tab.is_visible(manuka_field)
   expect saved_plan(tab).areas.all(it => it.counts is none)
   tab.click("Undo")
-  expect tab.value(manuka_field) == "60" and headline(tab)[0] == "$8,652.60"
+  expect tab.value(manuka_field) == "60" and cost(tab) == "$8,652.60"
 }
 
 test "an area that takes a removed one's id has none of its counts" {

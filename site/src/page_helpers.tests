@@ -1,4 +1,5 @@
 // What the page tests share.
+import csv
 import json
 import test_tabs { BrowserTab, css, open_tab }
 import ./rules/fixtures
@@ -23,6 +24,8 @@ pub fn open_file(tab: BrowserTab, contents: [u8]) {
 // The cost, the plants and the hours at the top of the page.
 pub fn headline(tab: BrowserTab) -> List<Text> { tab.texts(css(".figures dt + dd")) }
 
+pub fn cost(tab: BrowserTab) -> Text { headline(tab)[0] }
+
 pub fn top_warnings(tab: BrowserTab) -> List<Text> { tab.texts(css(".top .alert")) }
 
 // What each toast says, apart from its buttons.
@@ -34,6 +37,40 @@ pub fn notices(tab: BrowserTab) -> List<Text> {
 pub fn rows(tab: BrowserTab, id: Str) -> List<Text> {
   width = tab.count(css("#{id} thead th"))
   tab.texts(css("#{id} tbody tr > *")).chunks(width).map(cells => cells.join(" | "))
+}
+
+// Each species in the open area's mix, with its plants. An unsuited one's row doesn't give any.
+pub fn read_mix(tab: BrowserTab) -> List<(Text, Int?)> {
+  var mix = List<(Text, Int?)>()
+  for at, species in tab.texts(css(".mix .names b")) {
+    shown = tab.texts(css(".mix li:nth-child({at + 1}) .plants b")).first()
+    plants = shown?.cut(' ').0.replace(",", "").to_int()
+    expect shown
+      == plants.map(it => "{it.with_commas()} {if it == 1 { "plant" } else { "plants" }}")
+    mix.push((species, plants))
+  }
+
+  mix
+}
+
+pub fn mix_plants(tab: BrowserTab) -> List<Int> { read_mix(tab).filter_map(it => it.1) }
+
+// The cells of the CSV for the years that are chosen under Nursery order.
+pub fn download_csv(tab: BrowserTab) -> List<List<Text>> {
+  tab.click("Download CSV")
+  download = tab.downloads().last() else panic("the CSV was downloaded")
+  lines = csv.rows(download.text(), ',')
+
+  // A blank line would be skipped as it's read.
+  expect lines.size == download.text().lines().size
+  lines
+}
+
+// A note is a row of one cell, and no row of the order comes after one.
+pub fn closing_notes(lines: [List<Text>]) -> List<Text> {
+  notes = lines[1 + lines.count(it => it[0] is "1" | "2" | "3")..]
+  expect notes.all(it => it.size == 1)
+  notes.map(it => copy it[0])
 }
 
 pub fn enter(tab: BrowserTab, field: Str, text: Str) {

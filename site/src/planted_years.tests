@@ -1,17 +1,13 @@
 // A count means that the years before it are planted, so an edit that changes one has to say so.
 import json
 import test_tabs { BrowserTab, css, open_tab, wait }
-import ./page_helpers {
-  ask_for_exactly, enter, headline, notices, open_file, open_plan, saved_plan,
-}
+import ./page_helpers { ask_for_exactly, cost, enter, notices, open_file, open_plan, saved_plan }
 import ./rules/starters
 
 with test_tabs
 
 const changes_year_1 = "That changes year 1, which has been planted."
 const changes_year_2 = "That changes year 2, which has been planted."
-
-fn cost(tab: BrowserTab) -> Text { copy headline(tab)[0] }
 
 fn count_on_terrace(tab: BrowserTab, typed: Str, species: Str, before_year: Int) {
   for label in ["Losses", "Before year {before_year}"] { tab.click(label) }

@@ -1,8 +1,7 @@
 // Reads the three sheets and the CSV back off the page, as someone with the printouts would.
 // Money is in cents.
-import csv
 import test_tabs { BrowserTab, css }
-import ./page_helpers { rows }
+import ./page_helpers { closing_notes, download_csv, rows }
 
 pub data OrderRow {
   species: Text,
@@ -85,11 +84,11 @@ pub fn read_sheets(tab: BrowserTab) -> Sheets {
   tab.click("Nursery order")
   var alerts: List<List<Text>> = [read_alerts(tab)]
   lines = download_csv(tab)
-  var years = List<YearSheets>(), csv_notes: List<List<Text>> = [notes_in(lines)]
+  var years = List<YearSheets>(), csv_notes: List<List<Text>> = [closing_notes(lines)]
   for year in 1..=3 {
     tab.click("Year {year}")
     own_lines = download_csv(tab)
-    csv_notes.push(notes_in(own_lines))
+    csv_notes.push(closing_notes(own_lines))
     tab.click("All years")
     years.push(YearSheets {
       order: table_in(tab, "order-{year}").map(order_row),
@@ -127,28 +126,6 @@ pub fn read_sheets(tab: BrowserTab) -> Sheets {
     assumptions: tab.texts(css(".assumptions li")),
     headline: read_headline(tab),
   }
-}
-
-// The species that an area's mix shows any plants for, with how many.
-pub fn read_mix(tab: BrowserTab, area: Str) -> List<(Text, Int)> {
-  tab.click("Site")
-  tab.click("Edit {area}")
-  names = tab.texts(css(".mix li:has(.plants) .names b"))
-  plants = tab.texts(css(".mix .plants b")).map(it => figures(it)[0])
-  List.filled_by(names.size, at => (copy names[at], plants[at])).filter(it => it.1 > 0)
-}
-
-fn download_csv(tab: BrowserTab) -> List<List<Text>> {
-  tab.click("Download CSV")
-  download = tab.downloads().last() else panic("the CSV was downloaded")
-  csv.rows(download.text(), ',')
-}
-
-// A note is a row of one cell, and no row of the order comes after one.
-fn notes_in(lines: [List<Text>]) -> List<Text> {
-  notes = lines[1 + lines.count(it => it[0] is "1" | "2" | "3")..]
-  expect notes.all(it => it.size == 1)
-  notes.map(it => copy it[0])
 }
 
 fn read_alerts(tab: BrowserTab) -> List<Text> { tab.texts(css(".alert:not(.docket > *)")) }

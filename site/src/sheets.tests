@@ -1,7 +1,7 @@
 // Holds what's printed to the brief's three rules, and the sheets to each other. The checks go by
 // what was entered and what the page shows, and call none of the arithmetic in rules/.
 import test_tabs { BrowserTab }
-import ./page_helpers { open_plan }
+import ./page_helpers { open_plan, read_mix }
 import ./rules/area { Area }
 import ./rules/fixtures
 import ./rules/plan { Plan }
@@ -11,9 +11,7 @@ import ./rules/random_plans {
 import ./rules/rates { Rates }
 import ./rules/species { Counting, Species }
 import ./rules/starters
-import ./sheet_reader {
-  Docket, DocketRow, OpenSpots, OrderRow, Sheets, YearSheets, read_mix, read_sheets,
-}
+import ./sheet_reader { Docket, DocketRow, OpenSpots, OrderRow, Sheets, YearSheets, read_sheets }
 
 with test_tabs
 
@@ -466,7 +464,9 @@ test "with exact numbers, the sheets agree, and each mix shows the new plants on
   sheets = expect_sound_sheets(tab, plan)
   for area in plan.areas {
     on_lists = plan.catalogue.map(it => (copy it.name, brought(sheets, area, it, plan)))
-    expect read_mix(tab, area.name) == on_lists.filter(it => it.1 > 0)
+    for label in ["Site", "Edit {area.name}"] { tab.click(label) }
+    expect read_mix(tab).filter_map(it => (copy it.0, try it.1)).filter(it => it.1 > 0)
+      == on_lists.filter(it => it.1 > 0)
   }
 }
 

@@ -1,6 +1,6 @@
 // An area that's short of shelter is named wherever a crew or a funder will look.
 import test_tabs { BrowserTab, css, wait }
-import ./page_helpers { enter, headline, open_plan, rows, top_warnings }
+import ./page_helpers { cost, enter, open_plan, rows, top_warnings }
 import ./rules/area { Area, Parts }
 import ./rules/starters
 import ./screens { Screen }
@@ -31,7 +31,7 @@ test "an area of only māhoe is warned of on every screen, and on paper" {
     tab.set_printing(false)
   }
 
-  expect headline(tab)[0] == "$1,199.42"
+  expect cost(tab) == "$1,199.42"
 }
 
 test "its own list carries the warning in all three years, and promises no shelter" {
@@ -51,11 +51,11 @@ test "year 3's spots need shelter too, a grass gives none, and one plant each is
   tab = open_gully([("Toetoe", 10), ("Mānuka", 10), ("Māhoe", 10), ("Tītoki", 10)])
   expect top_warnings(tab)
     == ["Gully may have too little shelter: year 1 has 22 tall plants to shelter 44."]
-  expect headline(tab)[0] == "$1,669.87"
+  expect cost(tab) == "$1,669.87"
   tab.click("Take Toetoe out of the mix")
   enter(tab, "Parts of Mānuka", "20")
   tab.click("Drop-off lists")
-  expect tab.count(css(".alert")) == 0 and headline(tab)[0] == "$1,468.94"
+  expect tab.count(css(".alert")) == 0 and cost(tab) == "$1,468.94"
   expect tab.texts(css(".waiting")) == [
     "Leave 22 spots open for Māhoe, which goes in once there's shelter, in year 2.",
     "Leave 22 spots open for Tītoki, which goes in once there's shelter, in year 3.",
@@ -65,9 +65,9 @@ test "year 3's spots need shelter too, a grass gives none, and one plant each is
 test "an area that's already sheltered isn't warned of, and stays so without its mulch" {
   tab = open_gully([("Māhoe", 10)])
   tab.click("Already sheltered")
-  expect top_warnings(tab) == [] and headline(tab)[0] == "$1,417.62"
+  expect top_warnings(tab) == [] and cost(tab) == "$1,417.62"
   tab.click("Mulch")
-  expect tab.is_checked("Already sheltered") and headline(tab)[0] == "$1,337.91"
+  expect tab.is_checked("Already sheltered") and cost(tab) == "$1,337.91"
   tab.click("Drop-off lists")
   expect rows(tab, "docket-1") == ["Māhoe Melicytus ramiflorus | 88 | 7 trays + 4 | New, guarded"]
 }

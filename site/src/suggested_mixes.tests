@@ -1,10 +1,8 @@
 // What a new area starts with, once the species' names have been edited.
 import test_tabs { BrowserTab, css, open_tab }
-import ./page_helpers { enter, headline }
+import ./page_helpers { cost, enter, read_mix }
 
 with test_tabs
-
-fn open_mix(tab: BrowserTab) -> List<Text> { tab.texts(css(".mix :is(.names b, .plants b)")) }
 
 fn add_area(tab: BrowserTab, ground: Str) {
   for label in ["Site", "Add {ground} area"] { tab.click(label) }
@@ -25,9 +23,9 @@ test "a species is still suggested when one of its names has been changed" {
   for label in ["Site", "Edit Windy terrace"] { tab.click(label) }
   expect not tab.is_visible("Use the suggested mix")
   add_area(tab, "exposed")
-  expect open_mix(tab).join(" ")
-    == "Harakeke 21 plants Toetoe 15 plants {name} 36 plants Akeake 20 plants Tōtara 10 plants"
-  expect headline(tab)[0] == "$9,275.18"
+  expect read_mix(tab)
+    == [("Harakeke", 21), ("Toetoe", 15), (name, 36), ("Akeake", 20), ("Tōtara", 10)]
+  expect cost(tab) == "$9,275.18"
 }
 
 test "a species with both names changed isn't suggested" {
@@ -35,9 +33,8 @@ test "a species with both names changed isn't suggested" {
   for label in ["Site", "Edit Windy terrace"] { tab.click(label) }
   expect tab.is_visible("Use the suggested mix")
   add_area(tab, "exposed")
-  expect open_mix(tab).join(" ")
-    == "Harakeke 31 plants Toetoe 24 plants Akeake 31 plants Tōtara 16 plants"
-  expect headline(tab)[0] == "$9,310.32"
+  expect read_mix(tab) == [("Harakeke", 31), ("Toetoe", 24), ("Akeake", 31), ("Tōtara", 16)]
+  expect cost(tab) == "$9,310.32"
 }
 
 test "of two entries for one species, only the first that suits the ground is suggested" {
@@ -46,12 +43,12 @@ test "of two entries for one species, only the first that suits the ground is su
   tab.type("Name", "Mānuka (PB3)")
   enter(tab, "Botanical name", "Leptospermum scoparium")
   add_area(tab, "dry")
-  expect open_mix(tab).join(" ").contains("Mānuka 22 plants")
-  expect tab.value("Parts of Mānuka") == "25" and not open_mix(tab).has("Mānuka (PB3)")
-  expect headline(tab)[0] == "$9,206.48"
+  expect read_mix(tab).has(("Mānuka", 22))
+  expect tab.value("Parts of Mānuka") == "25" and read_mix(tab).all(it => it.0 != "Mānuka (PB3)")
+  expect cost(tab) == "$9,206.48"
 
   for label in ["Species", "Mānuka suits dry ground"] { tab.click(label) }
   add_area(tab, "dry")
-  expect open_mix(tab).join(" ").contains("Mānuka (PB3) 22 plants")
-  expect tab.value("Parts of Mānuka (PB3)") == "25" and not open_mix(tab).has("Mānuka")
+  expect read_mix(tab).has(("Mānuka (PB3)", 22))
+  expect tab.value("Parts of Mānuka (PB3)") == "25" and read_mix(tab).all(it => it.0 != "Mānuka")
 }

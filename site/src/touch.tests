@@ -1,7 +1,7 @@
 // Scrolling never changes the plan, though a finger has to start somewhere.
 import random
 import test_tabs { BoundingBox, BrowserTab, css, open_blank_tab, wait }
-import ./page_helpers { count_dead, headline, notices, saved_plan }
+import ./page_helpers { cost, count_dead, notices, saved_plan }
 import ./rules/plan { Plan }
 import ./screens { Screen }
 
@@ -38,7 +38,7 @@ fn touch_slider(tab: BrowserTab, x: F64) -> ignorable F64 {
 // Māhoe's slider, its field and its plants, and then the cost.
 fn mahoe(tab: BrowserTab) -> List<Text> {
   plants = tab.texts(css(".mix li:has([aria-label='{slider}']) .plants b"))
-  [tab.value(slider), tab.value("Parts of Māhoe"), plants[0], headline(tab)[0]]
+  [tab.value(slider), tab.value("Parts of Māhoe"), plants[0], cost(tab)]
 }
 
 const at_first: List<Text> = ["15", "15", "60 plants", "$8,491.87"]
@@ -56,7 +56,7 @@ test "a swipe from a slider's middle, end or knob scrolls, and changes nothing" 
   }
 
   tab.reload()
-  expect headline(tab)[0] == "$8,491.87"
+  expect cost(tab) == "$8,491.87"
 }
 
 test "a finger drags the knob sideways, as one step" {

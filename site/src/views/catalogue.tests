@@ -1,6 +1,8 @@
 import json
 import test_tabs { css, open_tab, role, wait }
-import ../page_helpers { enter, headline, open_small_plan, rows, save_elsewhere, saved_plan }
+import ../page_helpers {
+  cost, enter, mix_plants, open_small_plan, rows, save_elsewhere, saved_plan,
+}
 import ../rules/fixtures
 
 with test_tabs
@@ -87,7 +89,7 @@ test "a removed species' spots go to the rest of the mix" {
   tab.click("Edit Mānuka")
   tab.click("Remove species")
   tab.click("Site")
-  expect tab.texts(css(".mix .plants b")) == ["100 plants"]
+  expect mix_plants(tab) == [100]
 }
 
 test "a species that no longer needs a guard or shelter goes in at once, unguarded" {
@@ -106,7 +108,7 @@ test "the form takes a price with a dollar sign" {
   for label in ["Species", "Edit Māhoe"] { tab.click(label) }
   tab.type("Price of a plant", "$4.10")
   tab.click("Save")
-  expect tab.count(css("dialog")) == 0 and headline(tab)[0] == "$8,448.41"
+  expect tab.count(css("dialog")) == 0 and cost(tab) == "$8,448.41"
 }
 
 test "the form refuses a decimal comma, says why, and saves nothing" {

@@ -1,5 +1,5 @@
 import test_tabs { BrowserTab, css, open_tab }
-import ../page_helpers { count_dead, enter, headline, open_file, open_plan, rows }
+import ../page_helpers { cost, count_dead, enter, headline, open_file, open_plan, rows }
 import ../rules/plan { Plan }
 
 with test_tabs
@@ -51,27 +51,27 @@ test "the lists, the order and the costs follow a count" {
   expect manuka_order(tab, 2) == "2 × 48 | 96 | 60 | 36"
   expect manuka_order(tab, 3) == "1 × 48 | 48 | 9 | 39"
   expect yearly_costs(tab)[..2] == ["$4,610.12", "$2,369.24"]
-  expect (headline(tab)[0], headline(tab)[2]) == ("$8,652.60", "301")
+  expect (cost(tab), headline(tab)[2]) == ("$8,652.60", "301")
 }
 
 test "0 means that none died, and blank that they weren't counted" {
   tab = open_tab("/")
   count_dead(tab, "Mānuka", 2, "60")
   count_dead(tab, "Kōwhai", 2, "0")
-  expect headline(tab)[0] == "$8,501.90" and tab.value("Dead Kōwhai in Upper bank") == "0"
+  expect cost(tab) == "$8,501.90" and tab.value("Dead Kōwhai in Upper bank") == "0"
   tab.click("Nursery order")
   expect [1, 2, 3].map(year => tab.has_text(css("#order-{year}"), "Kōwhai")) == [true, false, false]
   count_dead(tab, "Mānuka", 2, "")
-  expect headline(tab)[0] == "$8,334.53"
+  expect cost(tab) == "$8,334.53"
   count_dead(tab, "Kōwhai", 2, "")
-  expect headline(tab)[0] == "$8,491.87"
+  expect cost(tab) == "$8,491.87"
 }
 
 test "the second count may include older plants" {
   tab = open_tab("/")
   count_dead(tab, "Mānuka", 3, "100")
   expect manuka_order(tab, 3) == "3 × 48 | 144 | 100 | 44"
-  expect yearly_costs(tab)[..2] == ["$4,610.12", "$2,215.16"] and headline(tab)[0] == "$8,813.31"
+  expect yearly_costs(tab)[..2] == ["$4,610.12", "$2,215.16"] and cost(tab) == "$8,813.31"
 }
 
 test "a count that's refused gives way to the old entry" {
@@ -81,11 +81,11 @@ test "a count that's refused gives way to the old entry" {
     ("2.5", not_a_count),
     ("-1", not_a_count),
   )
-  (entry, cost) = each(("100", "$8,813.31"), ("", "$8,491.87"))
+  (entry, before) = each(("100", "$8,813.31"), ("", "$8,491.87"))
   tab = open_tab("/")
   count_dead(tab, "Mānuka", 3, entry)
   enter(tab, manuka_field, typed)
-  expect tab.is_visible(refusal) and tab.value(manuka_field) == entry and headline(tab)[0] == cost
+  expect tab.is_visible(refusal) and tab.value(manuka_field) == entry and cost(tab) == before
 }
 
 test "held leftovers go by what was known at the time" {
@@ -98,16 +98,16 @@ test "held leftovers go by what was known at the time" {
   count_dead(tab, "Mānuka", 2, "40")
   expect manuka_order(tab, 1) == first_year
   expect manuka_order(tab, 2) == "1 × 48 | 48 | 18 | 40 | 6 | 20"
-  expect manuka_order(tab, 3) == "0 × 48 | 0 | 6 | 6 | 0 | 0" and headline(tab)[0] == "$7,183.07"
+  expect manuka_order(tab, 3) == "0 × 48 | 0 | 6 | 6 | 0 | 0" and cost(tab) == "$7,183.07"
   count_dead(tab, "Mānuka", 2, "0")
   expect manuka_order(tab, 1) == first_year
   expect manuka_order(tab, 2) == "0 × 48 | 0 | 18 | 0 | 0 | 18"
-  expect manuka_order(tab, 3) is none and headline(tab)[0] == "$7,022.35"
+  expect manuka_order(tab, 3) is none and cost(tab) == "$7,022.35"
   earlier_costs = yearly_costs(tab)[..2]
   count_dead(tab, "Mānuka", 3, "5")
   expect manuka_order(tab, 1) == first_year
   expect manuka_order(tab, 2) == "0 × 48 | 0 | 18 | 0 | 0 | 18"
-  expect manuka_order(tab, 3) == "1 × 48 | 48 | 0 | 5 | 0 | 43" and headline(tab)[0] == "$7,149.86"
+  expect manuka_order(tab, 3) == "1 × 48 | 48 | 0 | 5 | 0 | 43" and cost(tab) == "$7,149.86"
   expect yearly_costs(tab)[..2] == earlier_costs
 }
 
@@ -116,15 +116,15 @@ test "a count is undone, and saved in the browser and in a file" {
   tab = open_tab("/")
   count_dead(tab, "Mānuka", 2, "60")
   tab.click("Undo")
-  expect tab.value(manuka_field) == "" and headline(tab)[0] == "$8,491.87"
+  expect tab.value(manuka_field) == "" and cost(tab) == "$8,491.87"
   tab.click("Redo")
   tab.reload()
-  expect headline(tab)[0] == "$8,652.60"
+  expect cost(tab) == "$8,652.60"
   tab.click("Plan")
   tab.click("Save to a file")
   other = open_tab("/", browser: "phone")
   open_file(other, tab.downloads()[0].body)
-  expect headline(other)[0] == "$8,652.60"
+  expect cost(other) == "$8,652.60"
 }
 
 test "a duplicated area has no counts" {

@@ -1,10 +1,10 @@
 import test_tabs { BrowserTab, css, open_tab }
-import ../page_helpers { ask_for_exactly, enter, headline, open_small_plan, top_warnings }
+import ../page_helpers {
+  ask_for_exactly, enter, headline, mix_plants, open_small_plan, top_warnings,
+}
 import ../screens { Screen }
 
 with test_tabs
-
-fn plants(tab: BrowserTab) -> List<Text> { tab.texts(css(".mix .plants b")) }
 
 // The small plan's Edge, which has 100 spots for sedges and mānuka.
 fn open_edge(sedges: Str, manuka: Str) -> BrowserTab {
@@ -20,44 +20,44 @@ fn expect_warnings(tab: BrowserTab, warnings: List<Text>) {
 
 test "numbers that just fill the spots aren't warned of" {
   tab = open_edge("60", "40")
-  expect plants(tab) == ["60 plants", "40 plants"]
+  expect mix_plants(tab) == [60, 40]
   expect_warnings(tab, [])
 }
 
 test "numbers that come to more than the spots share them, until the area grows again" {
   tab = open_edge("24", "12")
   enter(tab, "Size", "30")
-  expect plants(tab) == ["20 plants", "10 plants"] and tab.value("Exactly how many Sedge") == "24"
+  expect mix_plants(tab) == [20, 10] and tab.value("Exactly how many Sedge") == "24"
   expect_warnings(tab, [
     "Edge gets 20 Sedge, not the 24 asked for, because its exact numbers come to more than its 30 spots.",
     "Edge gets 10 Mānuka, not the 12 asked for, because its exact numbers come to more than its 30 spots.",
   ])
   enter(tab, "Size", "36")
-  expect plants(tab) == ["24 plants", "12 plants"]
+  expect mix_plants(tab) == [24, 12]
   expect_warnings(tab, [])
 }
 
 test "a number fills the area if nothing else has parts, until something does" {
   tab = open_edge("", "24")
   enter(tab, "Parts of Sedge", "0")
-  expect plants(tab) == ["0 plants", "100 plants"]
+  expect mix_plants(tab) == [0, 100]
   expect_warnings(tab, [
     "Edge gets 100 Mānuka, not the 24 asked for, because no other species has parts to fill the rest of its 100 spots.",
   ])
   enter(tab, "Parts of Sedge", "1")
-  expect plants(tab) == ["76 plants", "24 plants"]
+  expect mix_plants(tab) == [76, 24]
   expect_warnings(tab, [])
 }
 
 test "an unsuited species gets none, until the ground suits it again" {
   tab = open_edge("24", "")
   tab.type("Ground", "Dry")
-  expect plants(tab) == ["100 plants"]
+  expect mix_plants(tab) == [100]
   expect_warnings(tab, [
     "Edge gets 0 Sedge, not the 24 asked for, because that species is unsuited to dry ground.",
   ])
   tab.type("Ground", "Wet")
-  expect plants(tab) == ["24 plants", "76 plants"]
+  expect mix_plants(tab) == [24, 76]
   expect_warnings(tab, [])
 }
 
@@ -68,7 +68,7 @@ test "numbers far above any area's spots still give a figure" {
     enter(tab, "Exactly how many {name}", "9,000,000,000,000,000,000")
   }
 
-  expect plants(tab) == ["50 plants", "50 plants"] and top_warnings(tab).size == 2
+  expect mix_plants(tab) == [50, 50] and top_warnings(tab).size == 2
   expect headline(tab) == if_halved
 }
 

@@ -1,17 +1,15 @@
-import test_tabs { BrowserTab, css, open_tab }
-import ../page_helpers { enter, open_small_plan }
+import test_tabs { css, open_tab }
+import ../page_helpers { enter, mix_plants, open_small_plan }
 
 with test_tabs
 
-fn plants(tab: BrowserTab) -> List<Text> { tab.texts(css(".mix .plants b")) }
-
 test "parts become whole plants that fill the spots" {
   tab = open_small_plan()
-  expect plants(tab) == ["67 plants", "33 plants"]
+  expect mix_plants(tab) == [67, 33]
   tab.click("Edit Bank")
   enter(tab, "Parts of Mānuka", "2")
   tab.type("Share of Māhoe", "1")
-  expect plants(tab) == ["59 plants", "29 plants"]
+  expect mix_plants(tab) == [59, 29]
   expect tab.texts(css(".mix .plants small")) == ["67%", "33%"]
   expect tab.texts(css(".filled")) == ["88 plants for 88 spots"]
   expect (tab.attribute(css("[aria-pressed=true] .mix-bar :last-child"), "style") else "").contains(
@@ -22,9 +20,9 @@ test "parts become whole plants that fill the spots" {
 test "a species drops out while the ground doesn't suit it, and then comes back" {
   tab = open_small_plan()
   tab.type("Ground", "Dry")
-  expect tab.is_visible("Not planted: unsuited to dry ground") and plants(tab) == ["100 plants"]
+  expect tab.is_visible("Not planted: unsuited to dry ground") and mix_plants(tab) == [100]
   tab.type("Ground", "Wet")
-  expect plants(tab) == ["67 plants", "33 plants"]
+  expect mix_plants(tab) == [67, 33]
 }
 
 test "a species is found without its macrons, and can be picked only where it suits" {
@@ -35,9 +33,9 @@ test "a species is found without its macrons, and can be picked only where it su
   expect tab.count(css(".mix li")) == 2
   tab.click("Edit Bank")
   tab.click("Take Māhoe out of the mix")
-  expect plants(tab) == ["88 plants"]
+  expect mix_plants(tab) == [88]
   enter(tab, "Add a species to the mix", "mahoe")
-  expect plants(tab) == ["77 plants", "11 plants"]
+  expect mix_plants(tab) == [77, 11]
 }
 
 test "a species that needs shelter waits, and there's a warning if it won't get any" {
@@ -62,7 +60,7 @@ test "an area that's too small for a plant says so" {
   tab = open_small_plan()
   enter(tab, "Size", "3")
   enter(tab, "Spacing", "2")
-  expect tab.has_text(css(".advice"), "too small") and plants(tab) == ["0 plants", "0 plants"]
+  expect tab.has_text(css(".advice"), "too small") and mix_plants(tab) == [0, 0]
 }
 
 test "the suggested mix follows the ground" {

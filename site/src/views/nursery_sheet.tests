@@ -1,7 +1,7 @@
-import csv
 import test_tabs { BrowserTab, css, open_tab }
 import ../page_helpers {
-  ask_for_exactly, count_dead, headline, open_plan, open_small_plan, rows, top_warnings,
+  ask_for_exactly, closing_notes, cost, count_dead, download_csv, headline, open_plan,
+  open_small_plan, rows, top_warnings,
 }
 import ../rules/area { Area }
 import ../rules/fixtures
@@ -57,8 +57,7 @@ test "the spreadsheet has the same order" {
   tab = open_small_plan()
   tab.click("Nursery order")
   tab.click("Hold leftovers for later years")
-  tab.click("Download CSV")
-  lines = tab.downloads()[0].text().replace("\"", "").lines().map(line => "{line}")
+  lines = download_csv(tab).map(it => it.join(","))
   expect tab.downloads()[0].name == "Small stream order.csv" and lines.size == 9
   expect lines[4] == "2,Mānuka,,1,24,24,1,17,4,4,3.00,72.00"
   expect lines[5] == "2,Māhoe,,3,12,36,0,26,6,4,5.00,180.00"
@@ -70,9 +69,7 @@ test "plants that are held through a year with no planting stay on its order" {
   expect rows(tab, "order-1") == ["Nīkau | 1 × 12 | 12 | 0 | 4 | 5 | 3 |  | $5.00 | $60.00"]
   expect rows(tab, "order-2") == ["Nīkau | 0 × 12 | 0 | 5 | 0 | 5 | 0 |  | $5.00 | $0.00"]
   expect rows(tab, "order-3") == ["Nīkau | 0 × 12 | 0 | 5 | 5 | 0 | 0 |  | $5.00 | $0.00"]
-  tab.click("Download CSV")
-  expect tab.downloads()[0].text().replace("\"", "").lines()[2]
-    == "2,Nīkau,,0,12,0,5,0,5,0,5.00,0.00"
+  expect download_csv(tab)[2].join(",") == "2,Nīkau,,0,12,0,5,0,5,0,5.00,0.00"
 }
 
 test "a long order isn't cut off" {
@@ -94,26 +91,17 @@ test "the spreadsheet names an area that's left out" {
   tab = open_small_plan()
   tab.click("Add exposed area")
   tab.click("Nursery order")
-  tab.click("Download CSV")
-  expect tab.downloads()[0].text().contains("This order leaves out Exposed area 1")
+  expect closing_notes(download_csv(tab))
+    == ["This order leaves out Exposed area 1, which has no suited species."]
 }
 
-fn csv_lines(tab: BrowserTab) -> List<Text> {
-  tab.click("Download CSV")
-  download = tab.downloads().last() else panic("the CSV was downloaded")
-  download.text().replace("\"", "").lines().map(line => "{line}")
-}
-
-// The rows of one cell that each of the four spreadsheets ends with.
-fn closing_notes(tab: BrowserTab) -> List<List<Text>> {
+// The notes that each of the four spreadsheets ends with.
+fn notes_of_each_csv(tab: BrowserTab) -> List<List<Text>> {
   tab.click("Nursery order")
   var notes = List<List<Text>>()
   for label in ["All years", "Year 1", "Year 2", "Year 3"] {
-    for button in [label, "Download CSV"] { tab.click(button) }
-    download = tab.downloads().last() else panic("the CSV was downloaded")
-    lines = csv.rows(download.text(), ',')
-    last_order = lines.find_last_where(it => it.size > 1) else panic("it has headings")
-    notes.push(lines[last_order + 1..].map(it => copy it[0]))
+    tab.click(label)
+    notes.push(closing_notes(download_csv(tab)))
   }
 
   notes
@@ -123,15 +111,15 @@ test "every spreadsheet ends by naming an exact number that's missed" {
   tab = open_tab("/")
   ask_for_exactly(tab, "24", "Kōwhai")
   for label in ["Species", "Kōwhai suits dry ground"] { tab.click(label) }
-  expect headline(tab)[0] == "$8,113.07"
-  for notes in closing_notes(tab) {
+  expect cost(tab) == "$8,113.07"
+  for notes in notes_of_each_csv(tab) {
     expect notes == [
       "Upper bank gets 0 Kōwhai, not the 24 asked for, because that species is unsuited to dry ground.",
     ]
   }
 
   for label in ["Species", "Kōwhai suits dry ground"] { tab.click(label) }
-  expect headline(tab)[0] == "$8,414.48" and closing_notes(tab).all(it => it.is_empty())
+  expect cost(tab) == "$8,414.48" and notes_of_each_csv(tab).all(it => it.is_empty())
 }
 
 fn open_held_example() -> BrowserTab {
@@ -149,7 +137,7 @@ test "one year's printout has just the rows with trays, and no headline figures"
   expect tab.attribute("All years", "aria-pressed") == "true"
   tab.click("Year 2")
   expect tab.texts(css(".year h3")) == ["Year 2"] and tab.texts(css(".names b")).size == 13
-  expect headline(tab)[0] == "$7,035.63"
+  expect cost(tab) == "$7,035.63"
   tab.set_printing(true)
   expect tab.texts(css(".names b")) == bought_in_year_2
   expect tab.texts(css(".year header p")) == ["15 trays · 264 plants · 93 spare · $1,064.40"]
@@ -162,20 +150,19 @@ test "every other printout keeps its headline figures" {
   tab.click("Year 2")
   tab.click(each("All years", "Budget"))
   tab.set_printing(true)
-  expect headline(tab)[0] == "$7,035.63" and tab.is_visible("949 planting spots on 1,670 m²")
+  expect cost(tab) == "$7,035.63" and tab.is_visible("949 planting spots on 1,670 m²")
 }
 
 test "one year's spreadsheet has that year's rows with trays" {
   tab = open_held_example()
-  all_years = csv_lines(tab)
+  all_years = download_csv(tab)
   tab.click("Year 2")
-  lines = csv_lines(tab)
-  cells = lines[1..].map(line => line.split(',').list().map(it => "{it}"))
-  expect cells.map(it => copy it[1]) == bought_in_year_2 and cells.all(it => it[0] == "2")
+  lines = download_csv(tab)
+  expect lines[1..].map(it => copy it[1]) == bought_in_year_2 and lines[1..].all(it => it[0] == "2")
   expect lines.all(it => all_years.has(it)) and lines[0] == all_years[0]
   expect tab.downloads()[1].name == "Example: Waiiti Stream order for year 2.csv"
   tab.click("All years")
-  expect csv_lines(tab) == all_years and all_years.count(it => it.starts_with("2,")) == 13
+  expect download_csv(tab) == all_years and all_years.count(it => it[0] == "2") == 13
 }
 
 test "the printout's total leaves out the spares of a row that it doesn't show" {
@@ -195,7 +182,7 @@ test "a year with no trays says so on paper, and the warnings stay" {
   for label in ["Nursery order", "Year 2"] { tab.click(label) }
   warnings = top_warnings(tab)
   expect tab.texts(css(".names b")) == ["Nīkau"] and warnings.size == 3
-  expect csv_lines(tab)[1..] == ["This order leaves out Swamp, which has no suited species."]
+  expect download_csv(tab)[1..] == [["This order leaves out Swamp, which has no suited species."]]
   tab.set_printing(true)
   expect tab.is_visible("Nothing to order for year 2.") and tab.texts(css(".names b")) == []
   expect top_warnings(tab) == warnings

@@ -1,5 +1,5 @@
 import test_tabs { BrowserTab, css, open_tab, role }
-import ../page_helpers { count_dead, enter, headline, open_file, open_small_plan, saved_plan }
+import ../page_helpers { cost, count_dead, enter, headline, open_file, open_small_plan, saved_plan }
 import ../rules/fixtures
 import ../rules/starters
 
@@ -10,7 +10,7 @@ test "a visitor can leave the example and get a figure of her own" {
   tab.click("Start your own plan")
   expect tab.is_disabled("Start")
   enter(tab, "Site or project name", "Ōpāwaho")
-  expect tab.texts(css("h1")) == ["Ōpāwaho"] and headline(tab)[0] == "$0.00"
+  expect tab.texts(css("h1")) == ["Ōpāwaho"] and cost(tab) == "$0.00"
   tab.click("Add wet area")
   expect tab.is_visible("200 planting spots on 200 m²")
   expect not tab.is_visible("Start your own plan")
@@ -73,7 +73,7 @@ test "a file that isn't a plan is refused" {
   open_file(tab, `{"name":"some-package"}`)
   expect tab.has_text(css("dialog"), "That isn't a saved plan")
   tab.click("Cancel")
-  expect headline(tab)[0] == "$1,882.27"
+  expect cost(tab) == "$1,882.27"
 }
 
 test "a plan that's replaced can be brought back" {
