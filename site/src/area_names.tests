@@ -1,7 +1,7 @@
 // A driver tells the drop-off lists apart by their areas' names.
 import json
 import test_tabs { BrowserTab, css, open_tab }
-import ./page_helpers { cost, enter, headline, open_file }
+import ./page_helpers { cost, enter, headline, open_file, open_saved }
 import ./rules/fixtures
 import ./rules/starters
 
@@ -50,24 +50,21 @@ test "a new area skips a name that's taken" {
 
 type Source = file | browser | earlier_version
 
-fn open_from(source: Source, text: Str, browser: Str = "tab") -> BrowserTab {
-  tab = open_tab("/", browser: browser)
-  match source {
-    :file => open_file(tab, text)
-    :browser => tab.store(:unsent, "plan", text)
-    :earlier_version => tab.store(:local, "plan", text)
-  }
-
-  tab.reload()
-  tab
-}
-
 test "a plan with repeated names opens with the later ones numbered, and the same figures" {
   set_time_limit(2m)
-  distinct =
-    open_from(:browser, fixtures.saved_with_area_names(["A", "B", "C", "D"]), browser: "other")
+  distinct = open_saved(fixtures.saved_with_area_names(["A", "B", "C", "D"]), browser: "other")
   text = fixtures.saved_with_area_names(["Bank", "bank", "Bank 2", "Bank"])
-  tab = open_from(each(Source.all), text)
+  tab = match each(Source.all) {
+    :browser => open_saved(text)
+    :earlier_version => open_saved(text, area: :local)
+    :file => {
+      opened = open_tab("/")
+      open_file(opened, text)
+      opened.reload()
+      opened
+    }
+  }
+
   expect names(tab) == ["Bank", "bank 3", "Bank 2", "Bank 4"]
   expect headline(tab) == headline(distinct)
   expect tab.texts(css(".area small")) == distinct.texts(css(".area small"))

@@ -1,20 +1,13 @@
 // A count outlasts the edits that leave fewer planted, and is named wherever someone will look.
-import test_tabs { BrowserTab, css, open_tab }
-import ./page_helpers { cost, count_dead, enter, open_small_plan, rows, saved_plan, top_warnings }
+import test_tabs { css }
+import ./page_helpers {
+  cost, enter, open_small_plan, open_with_60_manuka_dead, rows, saved_plan, top_warnings,
+}
 import ./screens { Screen }
 
 with test_tabs
 
 const manuka_field = "Dead Mānuka in Upper bank"
-
-// The example, with 60 of Upper bank's 100 mānuka counted dead, and that area's form open.
-fn open_counted() -> BrowserTab {
-  tab = open_tab("/")
-  count_dead(tab, "Mānuka", 2, "60")
-  tab.click("Site")
-  tab.click("Edit Upper bank")
-  tab
-}
 
 fn only(planted: Int) -> Text {
   "Upper bank has 60 Mānuka counted dead before year 2, but only {planted} planted."
@@ -22,7 +15,7 @@ fn only(planted: Int) -> Text {
 
 test "a count above the number planted is warned of on every screen, and on paper" {
   set_time_limit(2m)
-  tab = open_counted()
+  tab = open_with_60_manuka_dead()
   enter(tab, "Size", "450")
   for screen in Screen.all {
     tab.click(screen.label)
@@ -34,7 +27,7 @@ test "a count above the number planted is warned of on every screen, and on pape
 }
 
 test "only the number planted is replaced, until the area grows again" {
-  tab = open_counted()
+  tab = open_with_60_manuka_dead()
   enter(tab, "Size", "450")
   expect cost(tab) == "$7,238.25"
   for label in ["Drop-off lists", "Year 2"] { tab.click(label) }
@@ -50,7 +43,7 @@ test "only the number planted is replaced, until the area grows again" {
 }
 
 test "a species that leaves the mix keeps its row until the count is cleared" {
-  tab = open_counted()
+  tab = open_with_60_manuka_dead()
   tab.click("Take Mānuka out of the mix")
   expect top_warnings(tab) == [only(0)] and cost(tab) == "$8,436.81"
   tab.click("Losses")
@@ -79,7 +72,7 @@ test "a count is kept when its species waits, or its whole area is left unplante
 }
 
 test "deleting a species removes its count, and Undo brings both back" {
-  tab = open_counted()
+  tab = open_with_60_manuka_dead()
   for label in ["Species", "Edit Mānuka", "Remove species", "Losses"] { tab.click(label) }
   expect top_warnings(tab) == [] and not tab.is_visible(manuka_field)
   expect saved_plan(tab).areas.all(it => it.counts is none)
@@ -88,7 +81,7 @@ test "deleting a species removes its count, and Undo brings both back" {
 }
 
 test "an area that takes a removed one's id has none of its counts" {
-  tab = open_counted()
+  tab = open_with_60_manuka_dead()
   for label in ["Remove area", "Add dry area", "Losses"] { tab.click(label) }
   expect tab.texts(css("#tally-2 h3")) == ["Dry area 1"]
   expect tab.value("Dead Mānuka in Dry area 1") == "" and top_warnings(tab) == []

@@ -1,18 +1,32 @@
 // What the page tests share.
 import csv
 import json
-import test_tabs { BrowserTab, css, open_tab }
+import test_tabs { BrowserTab, TabStorageArea, css, open_blank_tab, open_tab }
 import ./rules/fixtures
 import ./rules/plan { Plan }
 
-pub fn open_plan(plan: Plan) -> BrowserTab {
-  tab = open_tab("/")
-  tab.store(:unsent, "plan", json.encode(plan))
-  tab.reload()
+// Loads the page in a browser that has this text saved. Earlier versions of the page used :local.
+pub fn open_saved(text: Str, area: TabStorageArea = :unsent, browser: Str = "tab") -> BrowserTab {
+  tab = open_blank_tab(browser: browser)
+
+  // A test can't write to :unsent until the page has been there.
+  if area == :unsent { tab.visit("/") }
+  tab.store(area, "plan", text)
+  tab.visit("/")
   tab
 }
 
+pub fn open_plan(plan: Plan) -> BrowserTab { open_saved(json.encode(plan)) }
+
 pub fn open_small_plan() -> BrowserTab { open_plan(fixtures.small_plan()) }
+
+// The example, with 60 of Upper bank's 100 mānuka counted dead, and that area's form open.
+pub fn open_with_60_manuka_dead() -> BrowserTab {
+  tab = open_tab("/")
+  count_dead(tab, "Mānuka", 2, "60")
+  for label in ["Site", "Edit Upper bank"] { tab.click(label) }
+  tab
+}
 
 pub fn open_file(tab: BrowserTab, contents: [u8]) {
   tab.add_file("plan.json", "application/json", contents)
@@ -78,11 +92,17 @@ pub fn enter(tab: BrowserTab, field: Str, text: Str) {
   tab.press("enter")
 }
 
-// Enters a count for the example's Upper bank, and stays on Losses.
-pub fn count_dead(tab: BrowserTab, species: Str, before_year: Int, typed: Str) {
+// Enters a count for one of the example's areas, and stays on Losses.
+pub fn count_dead(
+  tab: BrowserTab,
+  species: Str,
+  before_year: Int,
+  typed: Str,
+  area: Str = "Upper bank",
+) {
   tab.click("Losses")
   tab.click("Before year {before_year}")
-  enter(tab, "Dead {species} in Upper bank", typed)
+  enter(tab, "Dead {species} in {area}", typed)
 }
 
 // Enters an exact number in one of the example's areas, and stays on its form.
@@ -90,6 +110,18 @@ pub fn ask_for_exactly(tab: BrowserTab, typed: Str, species: Str, area: Str = "U
   tab.click("Site")
   tab.click("Edit {area}")
   enter(tab, "Exactly how many {species}", typed)
+}
+
+// Stays on Nursery order.
+pub fn hold_leftovers(tab: BrowserTab) {
+  for label in ["Nursery order", "Hold leftovers for later years"] { tab.click(label) }
+}
+
+// Presses a species' slider at the first stop, and drags it through the rest without letting go.
+pub fn drag_slider(tab: BrowserTab, species: Str, stops: [F64]) {
+  tab.point_at("Share of {species}", stops[0], 8)
+  tab.pointer_down()
+  for x in stops { tab.point_at("Share of {species}", x, 8) }
 }
 
 pub fn saved_plan(tab: BrowserTab) -> Plan {

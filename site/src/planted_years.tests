@@ -1,7 +1,10 @@
 // A count means that the years before it are planted, so an edit that changes one has to say so.
 import json
 import test_tabs { BrowserTab, css, open_tab, wait }
-import ./page_helpers { ask_for_exactly, cost, enter, notices, open_file, open_plan, saved_plan }
+import ./page_helpers {
+  ask_for_exactly, cost, count_dead, drag_slider, enter, hold_leftovers, notices, open_file,
+  open_plan, saved_plan,
+}
 import ./rules/starters
 
 with test_tabs
@@ -9,25 +12,20 @@ with test_tabs
 const changes_year_1 = "That changes year 1, which has been planted."
 const changes_year_2 = "That changes year 2, which has been planted."
 
-fn count_on_terrace(tab: BrowserTab, typed: Str, species: Str, before_year: Int) {
-  for label in ["Losses", "Before year {before_year}"] { tab.click(label) }
-  enter(tab, "Dead {species} in Windy terrace", typed)
-}
-
-fn expect_losses_on_terrace(tab: BrowserTab, percent: Str) {
+fn set_losses_on_terrace(tab: BrowserTab, percent: Str) {
   for label in ["Site", "Edit Windy terrace"] { tab.click(label) }
   enter(tab, "Expected losses", percent)
 }
 
-fn open_counted() -> BrowserTab {
+fn open_with_10_kanuka_dead() -> BrowserTab {
   tab = open_tab("/")
-  count_on_terrace(tab, "10", "Kānuka", 2)
+  count_dead(tab, "Kānuka", 2, "10", area: "Windy terrace")
   expect notices(tab) == [] and cost(tab) == "$8,485.23"
   tab
 }
 
 test "an exact number that changes a planted year is noticed, and can be taken back" {
-  tab = open_counted()
+  tab = open_with_10_kanuka_dead()
   counted = saved_plan(tab)
   ask_for_exactly(tab, "50", "Tōtara", area: "Windy terrace")
   expect notices(tab) == [changes_year_1] and cost(tab) == "$8,881.29"
@@ -44,8 +42,8 @@ test "without a count, there's no notice" {
 
 fn open_holding() -> BrowserTab {
   tab = open_tab("/")
-  for label in ["Nursery order", "Hold leftovers for later years"] { tab.click(label) }
-  count_on_terrace(tab, "20", "Kānuka", 2)
+  hold_leftovers(tab)
+  count_dead(tab, "Kānuka", 2, "20", area: "Windy terrace")
   expect cost(tab) == "$7,035.63"
   tab.click("Species")
   tab
@@ -65,23 +63,23 @@ test "an edit that leaves a planted year's plants as they were isn't noticed" {
   enter(tab, "Price of Kānuka", "$2.50")
   expect notices(tab) == [] and cost(tab) == "$7,087.80"
   tab.click("Undo")
-  expect_losses_on_terrace(tab, "30")
+  set_losses_on_terrace(tab, "30")
   expect notices(tab) == [] and cost(tab) == "$7,042.28"
 }
 
 fn open_with_two_years_planted() -> BrowserTab {
   tab = open_tab("/")
-  count_on_terrace(tab, "0", "Tōtara", 3)
+  count_dead(tab, "Tōtara", 3, "0", area: "Windy terrace")
   expect notices(tab) == [] and cost(tab) == "$8,397.69"
   tab
 }
 
 test "a count of 0 before year 3 means that year 2 is planted" {
   tab = open_with_two_years_planted()
-  expect_losses_on_terrace(tab, "30")
+  set_losses_on_terrace(tab, "30")
   expect notices(tab) == [changes_year_2] and cost(tab) == "$8,404.33"
   tab.click("Bring it back")
-  count_on_terrace(tab, "10", "Kānuka", 2)
+  count_dead(tab, "Kānuka", 2, "10", area: "Windy terrace")
   expect notices(tab) == [changes_year_2] and cost(tab) == "$8,384.41"
 }
 
@@ -96,23 +94,16 @@ test "a removal is noticed, though it takes the only count with it" {
     (["Site", "Edit Windy terrace", "Remove area"], "Removed Windy terrace."),
     (["Species", "Edit Kānuka", "Remove species"], "Removed Kānuka from the plan."),
   )
-  tab = open_counted()
+  tab = open_with_10_kanuka_dead()
   for label in steps { tab.click(label) }
   expect notices(tab) == ["{removed} {changes_year_1}"]
 }
 
-// Presses Māhoe's slider at the first stop, and drags it through the rest without letting go.
-fn drag_mahoe(tab: BrowserTab, stops: [F64]) {
-  tab.point_at("Share of Māhoe", stops[0], 8)
-  tab.pointer_down()
-  for x in stops { tab.point_at("Share of Māhoe", x, 8) }
-}
-
 test "a slider's drag gets one notice when it ends, which takes back all of it" {
-  tab = open_counted()
+  tab = open_with_10_kanuka_dead()
   counted = saved_plan(tab)
   for label in ["Site", "Edit Upper bank"] { tab.click(label) }
-  drag_mahoe(tab, [50, 70, 90])
+  drag_slider(tab, "Māhoe", [50, 70, 90])
   expect notices(tab) == [] and cost(tab) != "$8,485.23"
   tab.pointer_up()
   expect notices(tab) == [changes_year_1]
@@ -121,13 +112,13 @@ test "a slider's drag gets one notice when it ends, which takes back all of it" 
 }
 
 test "a drag that comes back to where it began, or is undone on the way, gets no notice" {
-  tab = open_counted()
+  tab = open_with_10_kanuka_dead()
   for label in ["Site", "Edit Upper bank"] { tab.click(label) }
-  drag_mahoe(tab, [50])
+  drag_slider(tab, "Māhoe", [50])
   tab.pointer_up()
   tab.click("Dismiss")
   before = saved_plan(tab)
-  drag_mahoe(tab, [50, 90])
+  drag_slider(tab, "Māhoe", [50, 90])
   if each(true, false) { tab.point_at("Share of Māhoe", 50, 8) } else { tab.press("control+z") }
   tab.pointer_up()
   tab.click("Rates")
@@ -135,7 +126,7 @@ test "a drag that comes back to where it began, or is undone on the way, gets no
 }
 
 test "Undo and Redo get no notice" {
-  tab = open_counted()
+  tab = open_with_10_kanuka_dead()
   ask_for_exactly(tab, "50", "Tōtara", area: "Windy terrace")
   wait(1m)
   tab.click("Undo")
@@ -145,7 +136,7 @@ test "Undo and Redo get no notice" {
 }
 
 test "replacing the plan gets only its own notice, and bringing it back gets none" {
-  tab = open_counted()
+  tab = open_with_10_kanuka_dead()
   var other = saved_plan(tab)
   other.remove_area(1)
   open_file(tab, json.encode(other))

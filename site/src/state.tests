@@ -1,6 +1,8 @@
 import json
-import test_tabs { BrowserTab, TabStorageArea, css, open_blank_tab, open_tab }
-import ./page_helpers { enter, headline, open_small_plan, save_elsewhere, saved_plan }
+import test_tabs { BrowserTab, TabStorageArea, css, open_tab }
+import ./page_helpers {
+  drag_slider, enter, headline, open_saved, open_small_plan, save_elsewhere, saved_plan,
+}
 import ./rules/fixtures
 
 with test_tabs
@@ -19,18 +21,13 @@ test "changes are undone and redone one at a time" {
   expect tab.value("Size") == "50"
 }
 
-fn drag_slider(tab: BrowserTab, stops: [F64]) {
-  tab.point_at("Share of Sedge", stops[0], 8)
-  tab.pointer_down()
-  for x in stops { tab.point_at("Share of Sedge", x, 8) }
-  tab.pointer_up()
-}
-
 test "each drag of a slider is one step" {
   tab = open_small_plan()
-  drag_slider(tab, [30, 50, 70])
+  drag_slider(tab, "Sedge", [30, 50, 70])
+  tab.pointer_up()
   after_first = tab.value("Parts of Sedge")
-  drag_slider(tab, [120, 140, 160])
+  drag_slider(tab, "Sedge", [120, 140, 160])
+  tab.pointer_up()
   expect after_first != "2" and after_first != tab.value("Parts of Sedge")
   tab.click("Undo")
   expect tab.value("Parts of Sedge") == after_first
@@ -81,15 +78,8 @@ test "each change is saved where a crash can't take it back" {
   expect saved_plan(tab).areas[0].square_metres == 50
 }
 
-fn open_earlier_version(saved: Str) -> BrowserTab {
-  tab = open_blank_tab()
-  tab.store(:local, "plan", saved)
-  tab.visit("/")
-  tab
-}
-
 test "a plan that an earlier version of the page saved is carried on with" {
-  tab = open_earlier_version(json.encode(fixtures.small_plan()))
+  tab = open_saved(json.encode(fixtures.small_plan()), area: :local)
   expect headline(tab) == ["$1,882.27", "352", "60"]
   enter(tab, "Size", "50")
   tab.click("Undo")
@@ -100,24 +90,17 @@ test "a plan that an earlier version of the page saved is carried on with" {
 }
 
 test "an earlier version's plan that can't be read is reported, and left where it is" {
-  tab = open_earlier_version("\{")
+  tab = open_saved("\{", area: :local)
   expect tab.has_text(css(".alert"), "couldn't be read")
   enter(tab, "Size", "50")
   expect tab.count(css(".alert")) == 0 and tab.stored(:local, "plan") == "\{"
 }
 
 test "an earlier version's plan isn't passed off as the latest" {
-  tab = open_earlier_version(json.encode(fixtures.small_plan()))
+  tab = open_saved(json.encode(fixtures.small_plan()), area: :local)
   tab.store(:unsent, "plan", "\{")
   tab.reload()
   expect tab.is_visible("The plan saved in this browser couldn't be read, so this is an older one.")
-}
-
-fn open_damaged(area: TabStorageArea, saved: Str, browser: Str = "tab") -> BrowserTab {
-  tab = open_tab("/", browser: browser)
-  tab.store(area, "plan", saved)
-  tab.reload()
-  tab
 }
 
 fn rescued(tab: BrowserTab) -> List<u8> {
@@ -127,7 +110,7 @@ fn rescued(tab: BrowserTab) -> List<u8> {
 }
 
 test "a saved plan that can't be read can be saved to a file, whichever version saved it" {
-  tab = open_damaged(each(TabStorageArea.unsent, :local), `{"name":"Waiiti`)
+  tab = open_saved(`{"name":"Waiiti`, area: each(TabStorageArea.unsent, :local))
   expect tab.is_visible("The plan saved in this browser couldn't be read, so this is the example.")
   expect rescued(tab) == `{"name":"Waiiti`.bytes
 }
@@ -146,7 +129,7 @@ fn damaged_texts() -> List<Text> {
 test "however it's damaged, the file has just the latest text, which also stays where it was" {
   set_time_limit(2m)
   (area, saved) = (each(TabStorageArea.unsent, :local), each(damaged_texts()))
-  tab = open_damaged(area, saved)
+  tab = open_saved(saved, area: area)
   if area == :unsent {
     tab.store(:local, "plan", each("older, and damaged too", json.encode(fixtures.small_plan())))
   }
@@ -156,11 +139,11 @@ test "however it's damaged, the file has just the latest text, which also stays 
 
 test "the file has the text that was warned of, though another tab has since saved over it" {
   area = each(TabStorageArea.unsent, :local)
-  other = open_damaged(area, "\{")
+  other = open_saved("\{", area: area)
   enter(other, "Size", "50")
 
   // A frozen tab misses all that the other one wrote.
-  frozen = open_damaged(area, "\{", browser: "frozen")
+  frozen = open_saved("\{", area: area, browser: "frozen")
   for key in other.stored_keys(:unsent) {
     frozen.store(:unsent, key, other.stored(:unsent, key), is_heard: false)
   }

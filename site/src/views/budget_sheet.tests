@@ -1,5 +1,8 @@
 import test_tabs { BrowserTab, css, open_tab }
-import ../page_helpers { ask_for_exactly, count_dead, enter, headline, open_small_plan, rows }
+import ../page_helpers {
+  ask_for_exactly, count_dead, enter, headline, hold_leftovers, open_small_plan,
+  open_with_60_manuka_dead, rows,
+}
 
 with test_tabs
 
@@ -40,8 +43,7 @@ test "the budget shows the figures that were worked out by hand" {
 
 test "each year's plants still add up when leftovers are held" {
   tab = open_small_plan()
-  tab.click("Nursery order")
-  tab.click("Hold leftovers for later years")
+  hold_leftovers(tab)
   tab.click("Budget")
   expect rows(tab, "quantities")[..6] == [
     "Plants for new spots | 162 | 26 | 0 | 188",
@@ -93,9 +95,7 @@ test "each area and counting has its own survival, and a half percent goes up" {
 }
 
 test "the dead are never more than those planted, and there's no survival of none" {
-  tab = open_tab("/")
-  count_dead(tab, "Mānuka", 2, "60")
-  for label in ["Site", "Edit Upper bank"] { tab.click(label) }
+  tab = open_with_60_manuka_dead()
   enter(tab, "Size", "450")
   expect count_lines(tab)[1..] == ["Upper bank before year 2: 0 of 50 counted plants alive (0%)."]
   tab.click("Site")
@@ -106,7 +106,7 @@ test "the dead are never more than those planted, and there's no survival of non
 
 test "the cost without the counts still holds its leftovers" {
   tab = open_tab("/")
-  for label in ["Nursery order", "Hold leftovers for later years"] { tab.click(label) }
+  hold_leftovers(tab)
   count_dead(tab, "Mānuka", 2, "40")
   expect count_lines(tab)[0] == "Without the counts, this plan costs $7,035.63. They add $147.44."
 }

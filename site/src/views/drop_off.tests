@@ -1,5 +1,5 @@
 import test_tabs { css, open_tab }
-import ../page_helpers { open_small_plan, rows }
+import ../page_helpers { hold_leftovers, open_small_plan, rows }
 
 with test_tabs
 
@@ -30,8 +30,7 @@ test "the second year brings the delayed species and the replacements" {
 
 test "plants that are held over are listed apart from the spares" {
   tab = open_small_plan()
-  tab.click("Nursery order")
-  tab.click("Hold leftovers for later years")
+  hold_leftovers(tab)
   tab.click("Drop-off lists")
   expect tab.texts(css("#spare li")) == ["5 Sedge for wet ground"]
   expect tab.texts(css("#held li b")) == ["8", "1"]

@@ -1,5 +1,7 @@
 import test_tabs { BrowserTab, css, open_tab }
-import ../page_helpers { cost, count_dead, enter, headline, open_file, open_plan, rows }
+import ../page_helpers {
+  cost, count_dead, enter, headline, hold_leftovers, open_file, open_plan, rows,
+}
 import ../rules/plan { Plan }
 
 with test_tabs
@@ -90,8 +92,7 @@ test "a count that's refused gives way to the old entry" {
 
 test "held leftovers go by what was known at the time" {
   tab = open_tab("/")
-  tab.click("Nursery order")
-  tab.click("Hold leftovers for later years")
+  hold_leftovers(tab)
 
   // After the trays come those ordered, from last year, assigned, held over and spare.
   first_year = "3 × 48 | 144 | 0 | 100 | 18 | 26"

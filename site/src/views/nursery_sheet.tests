@@ -1,7 +1,7 @@
 import test_tabs { BrowserTab, css, open_tab }
 import ../page_helpers {
-  ask_for_exactly, closing_notes, cost, count_dead, download_csv, headline, open_plan,
-  open_small_plan, rows, top_warnings,
+  ask_for_exactly, closing_notes, cost, count_dead, download_csv, headline, hold_leftovers,
+  open_plan, open_small_plan, rows, top_warnings,
 }
 import ../rules/area { Area }
 import ../rules/fixtures
@@ -55,8 +55,7 @@ test "each year that has dots has their key, on paper too" {
 
 test "the spreadsheet has the same order" {
   tab = open_small_plan()
-  tab.click("Nursery order")
-  tab.click("Hold leftovers for later years")
+  hold_leftovers(tab)
   lines = download_csv(tab).map(it => it.join(","))
   expect tab.downloads()[0].name == "Small stream order.csv" and lines.size == 9
   expect lines[4] == "2,Mānuka,,1,24,24,1,17,4,4,3.00,72.00"
@@ -124,7 +123,7 @@ test "every spreadsheet ends by naming an exact number that's missed" {
 
 fn open_held_example() -> BrowserTab {
   tab = open_tab("/")
-  for label in ["Nursery order", "Hold leftovers for later years"] { tab.click(label) }
+  hold_leftovers(tab)
   tab
 }
 

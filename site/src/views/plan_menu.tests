@@ -1,5 +1,7 @@
 import test_tabs { BrowserTab, css, open_tab, role }
-import ../page_helpers { cost, count_dead, enter, headline, open_file, open_small_plan, saved_plan }
+import ../page_helpers {
+  cost, count_dead, enter, headline, open_file, open_saved, open_small_plan, saved_plan,
+}
 import ../rules/fixtures
 import ../rules/starters
 
@@ -87,9 +89,7 @@ test "a plan that's replaced can be brought back" {
 }
 
 test "the page says so if what was saved can't be read" {
-  tab = open_tab("/")
-  tab.store(:unsent, "plan", "\{")
-  tab.reload()
+  tab = open_saved("\{")
   expect tab.is_visible("The plan saved in this browser couldn't be read, so this is the example.")
 }
 
