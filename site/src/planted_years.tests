@@ -3,7 +3,7 @@ import json
 import test_tabs { BrowserTab, css, open_tab, wait }
 import ./page_helpers {
   ask_for_exactly, cost, count_dead, drag_slider, enter, hold_leftovers, notices, open_file,
-  open_plan, saved_plan,
+  open_plan, open_with_60_manuka_dead, saved_plan,
 }
 import ./rules/starters
 
@@ -123,6 +123,54 @@ test "a drag that comes back to where it began, or is undone on the way, gets no
   tab.pointer_up()
   tab.click("Rates")
   expect saved_plan(tab) == before and notices(tab) == []
+}
+
+test "each press of an arrow key on a slider is a step, and only the last is taken back" {
+  tab = open_with_60_manuka_dead()
+  expect cost(tab) == "$8,652.60"
+  for _ in 0..2 { tab.press_in("Share of Māhoe", "right") }
+  expect tab.value("Parts of Māhoe") == "17" and cost(tab) == "$8,719.25"
+  expect notices(tab) == [changes_year_1]
+  tab.click("Bring it back")
+  expect tab.value("Parts of Māhoe") == "16" and cost(tab) == "$8,725.89"
+  tab.click("Undo")
+  expect cost(tab) == "$8,719.25" and notices(tab) == []
+}
+
+test "a duplicate is noticed, and can't be taken back after another edit" {
+  tab = open_with_60_manuka_dead()
+  tab.click("Duplicate")
+  expect notices(tab) == [changes_year_1] and cost(tab) == "$11,456.04"
+  tab.click("Rates")
+  enter(tab, "Delivery", "$150")
+  tab.click("Bring it back")
+  expect notices(tab) == ["The plan has changed since then. Use Undo to step back."]
+  expect cost(tab) == "$11,564.72"
+}
+
+test "a removed species comes back with its number and its count, and no notice" {
+  tab = open_tab("/")
+  ask_for_exactly(tab, "24", "Kōwhai")
+  count_dead(tab, "Kōwhai", 2, "6")
+  expect cost(tab) == "$8,421.12"
+  before = saved_plan(tab)
+  for label in ["Species", "Edit Kōwhai", "Remove species"] { tab.click(label) }
+  expect notices(tab) == ["Removed Kōwhai from the plan. {changes_year_1}"]
+  expect cost(tab) == "$8,113.07"
+  tab.click("Bring it back")
+  expect saved_plan(tab) == before and notices(tab) == [] and cost(tab) == "$8,421.12"
+}
+
+test "holding leftovers changes year 2's trays, but not year 1's" {
+  tab = open_with_60_manuka_dead()
+  hold_leftovers(tab)
+  expect notices(tab) == [] and cost(tab) == "$7,323.87"
+  tab.click("Undo")
+  count_dead(tab, "Mānuka", 2, "")
+  count_dead(tab, "Mānuka", 3, "20")
+  expect notices(tab) == [] and cost(tab) == "$8,505.15"
+  hold_leftovers(tab)
+  expect notices(tab) == [changes_year_2] and cost(tab) == "$7,176.43"
 }
 
 test "Undo and Redo get no notice" {

@@ -3,7 +3,9 @@
 import ./rules/area { Area }
 import ./rules/plan { Plan }
 import ./rules/species { Counting, Species }
-import ./sheet_lookups { asked_for, brought, counts_in, is_plantable, planted_areas, species_called, spots_in }
+import ./sheet_lookups {
+  asked_for, brought, counts_in, is_plantable, planted_areas, species_called, spots_in,
+}
 import ./sheet_reader { Docket, OrderRow, Sheets, YearSheets }
 
 pub fn expect_right_wording(sheets: Sheets, plan: Plan) {
@@ -139,7 +141,12 @@ fn expect_lists_promise_only_the_shelter_that_is_planted(sheets: Sheets, plan: P
 }
 
 // What the trailer's list should say for one column of the order.
-fn trailer_lines(title: Str, rows: [OrderRow], plan: Plan, column: fn(OrderRow) -> Int) -> List<Text> {
+fn trailer_lines(
+  title: Str,
+  rows: [OrderRow],
+  plan: Plan,
+  column: fn(OrderRow) -> Int,
+) -> List<Text> {
   total = rows.sum(column)
   var lines: List<Text> = [
     "{title}: {total.with_commas()} {if total == 1 { "plant" } else { "plants" }}",
@@ -157,7 +164,8 @@ fn trailer_lines(title: Str, rows: [OrderRow], plan: Plan, column: fn(OrderRow) 
 fn expect_trailer_matches_the_order(year: YearSheets, plan: Plan) {
   expect year.spare == trailer_lines("Spare", year.order, plan, it => it.spare)
   if plan.holds_leftovers {
-    expect year.held == trailer_lines("To pot on for later years", year.order, plan, it => it.held_over)
+    expect year.held
+      == trailer_lines("To pot on for later years", year.order, plan, it => it.held_over)
   } else {
     expect year.held == []
   }

@@ -17,8 +17,11 @@ fn open_with_kanuka_as(name: Str, botanical_name: Str) -> BrowserTab {
 }
 
 test "a species is still suggested when one of its names has been changed" {
-  (name, botanical_name) =
-    each(("Kānuka", "Kunzea ericoides"), ("White tea tree", "Kunzea robusta"))
+  (name, botanical_name) = each(
+    ("Kānuka", "Kunzea ericoides"),
+    ("Kānuka", "Leptospermum scoparium"),  // That's Mānuka's.
+    ("White tea tree", "Kunzea robusta"),
+  )
   tab = open_with_kanuka_as(name, botanical_name)
   for label in ["Site", "Edit Windy terrace"] { tab.click(label) }
   expect not tab.is_visible("Use the suggested mix")
