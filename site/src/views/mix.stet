@@ -79,9 +79,9 @@ view MixRow(area: Area, species: Species, planting: Planting?) {
         aria-label="Share of {species.name}"
         parts={parts}
         disabled={is_exact}
-        on.slide={state.slide(plan => plan.change_area(area.id, it => it.mix[species.id] = value))}
-        on.stop={state.stop_sliding()}
-        on.abandon={state.abandon_slide()}
+        on.slide={state.drag(plan => plan.change_area(area.id, it => it.mix[species.id] = value))}
+        on.stop={state.end_drag()}
+        on.abandon={state.abandon_drag()}
       />
       <label>
         <span>"Parts"</span>

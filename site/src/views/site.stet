@@ -23,7 +23,7 @@ fn add(area: Area) {
 }
 
 fn remove(area: Area) {
-  state.discard("Removed {area.name}.", plan => plan.remove_area(area.id))
+  state.remove("Removed {area.name}.", plan => plan.remove_area(area.id))
 }
 
 pub view Site() {

@@ -65,7 +65,7 @@ pub view SpeciesDialog(subject: Subject, on.close) {
   fn remove(species: Species) {
     if @is_stale { return }
     notice = "Removed {species.name} from the plan."
-    if state.discard(notice, plan => plan.remove_species(species.id)) { on.close() }
+    if state.remove(notice, plan => plan.remove_species(species.id)) { on.close() }
   }
 
   <dialog.AlertDialog aria-label={@title} on.close={on.close()}>
