@@ -13,7 +13,8 @@ import ./views/nursery_sheet { NurserySheet }
 import ./views/plan_menu { PlanDialogs, PlanMenu }
 import ./views/rates_form { RatesForm }
 import ./views/site { Site }
-import ./views/summary { Summary, Warnings }
+import ./views/summary { Summary }
+import ./views/warnings { TopWarnings }
 
 type Command = undo | redo
 
@@ -52,7 +53,7 @@ view Page() {
           view label(item) { {item.label} }
         </tabs.Tabs>
         // A warning can come or go as a field is left, which mustn't move a tab in mid-click.
-        <Warnings/>
+        <TopWarnings/>
       </div>
       <tabs.Panel id="screens" class="panel">
         match screens.current {

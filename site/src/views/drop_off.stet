@@ -6,8 +6,8 @@ import ../rules/species { Ground, Species, Year }
 import ../rules/supplies
 import ../state
 import ./marks { GroundIcon, SpeciesName }
-import ./shelter { ShelterWarning }
 import ./tables { number_column, positions, text_column, whole_table }
+import ./warnings { DropOffWarnings }
 import ./words { count }
 
 var year = Year.first
@@ -49,7 +49,7 @@ view Docket(planting: Planting) {
         </p>
       </hgroup>
     </header>
-    <ShelterWarning planting={planting}/>
+    <DropOffWarnings area_id={area.id}/>
     <dl class="load">
       <div><dt>"Plants"</dt><dd>{planting.plants(@year).with_commas()}</dd></div>
       <div><dt>"Guards"</dt><dd>{supplies.guards(planting, @year).with_commas()}</dd></div>

@@ -5,16 +5,14 @@ import widgets/combobox
 import widgets/toasts
 import ../rules/area { Area, Exact, Parts }
 import ../rules/planting { Planting }
-import ../rules/requests
 import ../rules/species { Species }
 import ../rules/starters
 import ../state
 import ./entry { read_exact }
 import ./field { NumberInput }
 import ./marks { SpeciesName }
-import ./missed_numbers { MissedNumber }
-import ./shelter
 import ./slider { Slider }
+import ./warnings { MixWarnings }
 import ./words { count }
 
 // The parts that a species has when it's first added.
@@ -60,7 +58,7 @@ pub view Mix(area: Area) {
       </b>
     }
   </footer>
-  <Advice area={area} planting={@planting}/>
+  <MixWarnings area_id={area.id}/>
 }
 
 view MixRow(area: Area, species: Species, planting: Planting?) {
@@ -168,23 +166,4 @@ view SpeciesPicker(area: Area) {
       }
     </combobox.Combobox>
   </div>
-}
-
-view Advice(area: Area, planting: Planting?) {
-  if planting is some(planted) {
-    for request in requests.missed(planted, state.plan.catalogue) key request.species.id {
-      <MissedNumber request={request} area={area} class="advice"/>
-    }
-  }
-  if planting is none {
-    <p class="alert danger advice">
-      "Give some parts to a species that suits {area.ground.name} ground. Until then, nothing is ordered for this area."
-    </p>
-  } else if area.spots() == 0 {
-    <p class="alert warning advice">"This area is too small for even one plant at this spacing."</p>
-  } else if planting is some(planted) and planted.is_short_of_shelter() {
-    <p class="alert warning advice">
-      "There may be too little shelter: {shelter.shortfall(planted)}. Add more hardy shrubs, trees or flax."
-    </p>
-  }
 }

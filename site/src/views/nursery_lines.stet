@@ -1,10 +1,8 @@
 // The lines of the nursery's order, for the page and for a spreadsheet.
 import csv
 import ../rules/order { Order }
-import ../rules/requests
-import ../rules/species { Species, Year }
+import ../rules/species { Year }
 import ../rules/trays { Batch, Purchase }
-import ./missed_numbers
 
 spec fn is_blank(batch: Batch) -> Bool {
   (batch.trays, batch.ordered, batch.in_hand, batch.assigned, batch.held_over, batch.spare)
@@ -40,8 +38,8 @@ pub fn bought_in(order: Order, year: Year) -> List<Purchase> {
   order.purchases.filter(it => it.batch(year).trays > 0)
 }
 
-// It has all the years if `chosen` is none.
-pub fn spreadsheet(order: Order, catalogue: [Species], chosen: Year?) -> Text {
+// It has all the years if `chosen` is none, and ends with a row for each note.
+pub fn spreadsheet(order: Order, chosen: Year?, notes: [Text]) -> Text {
   var sheet = csv.Writer.for_people(',')
   sheet.write_row([
     "Year", "Species", "Botanical name", "Trays", "Plants in a tray", "Ordered", "From last year",
@@ -60,15 +58,7 @@ pub fn spreadsheet(order: Order, catalogue: [Species], chosen: Year?) -> Text {
     }
   }
 
-  for area in order.unplanted {
-    sheet.write_row(["This order leaves out {area.name}, which has no suited species."])
-  }
-
-  for planting in order.plantings {
-    for request in requests.missed(planting, catalogue) {
-      sheet.write_row([missed_numbers.warning(request, planting.area)])
-    }
-  }
+  for note in notes { sheet.write_row([note]) }
 
   // Excel garbles macrons unless the file begins with a byte-order mark.
   "\u{feff}{sheet.take_text()}"

@@ -9,6 +9,7 @@ import ./field { Switch }
 import ./marks { SpeciesName, colour_of }
 import ./nursery_lines
 import ./tables { number_column, positions, text_column, whole_table }
+import ./warnings
 import ./words { count, dollars }
 
 // It's none for all the years.
@@ -18,7 +19,7 @@ pub view NurserySheet() {
   live for_year = if @chosen_year is some(year) { " for year {year.number}" } else { "" }
 
   fn download() {
-    text = nursery_lines.spreadsheet(state.order, state.plan.catalogue, @chosen_year)
+    text = nursery_lines.spreadsheet(state.order, @chosen_year, warnings.csv_notes())
     Files.download(File([text], "{state.plan.name} order{@for_year}.csv"))
   }
 

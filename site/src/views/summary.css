@@ -21,6 +21,3 @@ dt + dd {
 }
 
 .cost dt + dd { color: var(--primary-text); }
-
-.unreadable { display: flex; flex-wrap: wrap; align-items: center; gap: 0.5rem 1rem; }
-.unreadable p { margin: 0; }

@@ -1,14 +1,9 @@
-// The plan's name, its headline figures and its warnings, which top every screen and every
-// printout.
-import browser
+// The plan's name and its headline figures, which top every screen and every printout.
 import icons { Icon }
 import ../rules/budget
-import ../rules/requests
 import ../rules/species { Year }
 import ../state
-import ./missed_numbers { MissedNumber }
 import ./plan_menu
-import ./shelter { ShelterWarning }
 import ./words { count, dollars }
 
 live cost = budget.three_year_cost(state.order, state.plan.rates)
@@ -60,38 +55,4 @@ pub view Summary(prints_figures: Bool) {
       </div>
     </dl>
   </header>
-}
-
-fn save_unreadable() {
-  text = state.unreadable_text() else return state.say_turned_down()
-  Files.download(File([text], "Unreadable plan.json"))
-}
-
-pub view Warnings() {
-  if state.is_unreadable {
-    shown = if state.is_example { "the example" } else { "an older one" }
-    <div class="alert warning unreadable" role="alert">
-      <p>"The plan saved in this browser couldn't be read, so this is {shown}."</p>
-      <button class="small screen-only" on.click={save_unreadable()}>"Save it to a file"</button>
-    </div>
-  }
-  for area in state.order.unplanted {
-    <p class="alert danger" role="alert">
-      "These figures leave out {area.name}, because its mix has no species for {area.ground.name} ground."
-    </p>
-  }
-  for planting in state.order.plantings key planting.area.id {
-    for request in requests.missed(planting, state.plan.catalogue) key request.species.id {
-      <MissedNumber request={request} area={planting.area} role="alert"/>
-    }
-    <ShelterWarning planting={planting} role="alert"/>
-  }
-  for tally in state.counted key (tally.area.id, tally.counting) {
-    for row in tally.rows key row.species.id {
-      dead = row.overcount() else continue
-      <p class="alert warning" role="alert">
-        "{tally.area.name} has {dead.with_commas()} {row.species.name} counted dead before year {tally.counting.year.number}, but only {row.planted.with_commas()} planted."
-      </p>
-    }
-  }
 }

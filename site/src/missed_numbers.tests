@@ -1,8 +1,9 @@
+// An exact number that can't be met gives way, and is warned of.
 import test_tabs { BrowserTab, css, open_tab }
-import ../page_helpers {
+import ./page_helpers {
   ask_for_exactly, enter, headline, mix_plants, open_small_plan, top_warnings,
 }
-import ../screens { Screen }
+import ./screens { Screen }
 
 with test_tabs
 
