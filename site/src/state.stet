@@ -2,6 +2,7 @@
 import extra/undo { History }
 import widgets/toasts
 import ./plan_store { plan_store }
+import ./refusals
 import ./rules/area { Area }
 import ./rules/plan { Plan }
 import ./rules/planted
@@ -136,7 +137,7 @@ fn save(make_change: pure fn(edit Plan)) -> Step? {
 }
 
 pub fn say_turned_down() {
-  toasts.show("Another tab has changed the plan, so that wasn't done.", kind: :error, duration: 8s)
+  refusals.show("Another tab has changed the plan, so that wasn't done.")
 }
 
 // Restoring is a step of its own, since the history's latest step may be something else by then.

@@ -1,6 +1,6 @@
 // An area's ground, size and spacing, and the care that its plants get.
 import unicode
-import widgets/toasts
+import ../refusals
 import ../rules/area { Area }
 import ../rules/species { Ground }
 import ../state
@@ -14,7 +14,7 @@ pub view AreaForm(area: Area) {
     (id, name) = (area.id, unicode.trim(typed))
     if name.is_empty() { return }
     if state.plan.has_other_area_called(id, name) {
-      toasts.show("There's already an area called {name}.", kind: :error, duration: 8s)
+      refusals.show("There's already an area called {name}.")
     } else {
       state.change(plan => plan.rename_area(id, name))
     }

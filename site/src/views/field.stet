@@ -1,20 +1,33 @@
 // The controls that the forms share.
 import json { Json }
-import widgets/toasts
-import ./entry { read_number }
+import ../refusals
+import ./entry { Refused, read_number }
 
-// A number that's taken at Enter or on leaving. If it's refused, the old one comes back.
-pub view NumberInput<T: Json + Shown + Owned + Copy>(label: Str, number: T, on.enter: T, ...input) {
+// What's typed is parsed at Enter or on leaving. If it's refused, `shown` comes back.
+pub view EntryInput<T: Owned + Copy>(
+  shown: Str,
+  parse: fn(Str) -> T fails Refused,
+  on.enter: T,
+  ...input,
+) {
   fn enter(typed: Str) {
-    entered = read_number<T>(typed) catch refused {
-      toasts.show("{label} {refused.reason}, so it's still {number}.", kind: :error, duration: 8s)
-      return
-    }
-
+    entered = parse(typed) catch refused { return refusals.show(refused.message) }
     on.enter(entered)
   }
 
-  <input aria-label={label} inputmode="decimal" value="{number}" on.change={enter(value)} .../>
+  <input value={shown} on.change={enter(value)} .../>
+}
+
+// A number that can't be left blank, within the limits of its type.
+pub view NumberInput<T: Json + Shown + Owned + Copy>(label: Str, number: T, on.enter: T, ...input) {
+  <EntryInput
+    aria-label={label}
+    inputmode="decimal"
+    shown="{number}"
+    parse={typed => read_number<T>(typed, label, ending: ", so it's still {number}.")}
+    on.enter={on.enter(value)}
+    ...
+  />
 }
 
 pub view NumberField<T: Json + Shown + Owned + Copy>(

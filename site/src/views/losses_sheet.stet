@@ -1,12 +1,12 @@
 // Where the dead are counted. On paper, it's a tally sheet for each area.
 import icons { Icon }
 import extra/data_table
-import widgets/toasts
 import ../rules/area { Area, Dead }
 import ../rules/species { Counting, Species }
-import ../rules/tally { Loss, Tally }
+import ../rules/tally { Tally }
 import ../state
 import ./entry { read_count }
+import ./field { EntryInput }
 import ./marks { GroundIcon, SpeciesName }
 import ./tables { number_column, positions, text_column, whole_table }
 
@@ -84,37 +84,16 @@ view AreaTally(area: Area, counting: Counting) {
           "species" => <SpeciesName species={loss.species}/>
           "planted" => "{loss.planted.with_commas()}"
           "expected" => "{loss.expected.with_commas()}"
-          else => <CountInput area={area} counting={counting} loss={loss}/>
+          else => <EntryInput
+            class="dead"
+            aria-label="Dead {loss.species.name} in {area.name}"
+            inputmode="numeric"
+            shown={loss.counted.map(it => "{it}") else ""}
+            parse={typed => read_count(typed, loss.planted, loss.species.name, area.name)}
+            on.enter={record(area, loss.species, counting, value)}
+          />
         }
       }
     </data_table.Table>
   </article>
-}
-
-// It's taken at Enter or on leaving. If it's refused, the old entry comes back.
-view CountInput(area: Area, counting: Counting, loss: Loss) {
-  live label = "Dead {loss.species.name} in {area.name}"
-
-  fn enter(typed: Str) {
-    dead = read_count(typed, loss.planted) catch refused {
-      planted = loss.planted.with_commas()
-      message = match refused {
-        :too_many => "Only {planted} {loss.species.name} planted in {area.name}."
-        :not_a_count => "A count must be a whole number from 0 to {planted}, or blank."
-      }
-
-      toasts.show(message, kind: :error, duration: 8s)
-      return
-    }
-
-    record(area, loss.species, counting, dead)
-  }
-
-  <input
-    class="dead"
-    aria-label={@label}
-    inputmode="numeric"
-    value={loss.counted.map(it => "{it}") else ""}
-    on.change={enter(value)}
-  />
 }

@@ -2,14 +2,13 @@
 import icons { Icon }
 import text_search
 import widgets/combobox
-import widgets/toasts
 import ../rules/area { Area, Exact, Parts }
 import ../rules/planting { Planting }
 import ../rules/species { Species }
 import ../rules/starters
 import ../state
 import ./entry { read_exact }
-import ./field { NumberInput }
+import ./field { EntryInput, NumberInput }
 import ./marks { SpeciesName }
 import ./slider { Slider }
 import ./warnings { MixWarnings }
@@ -63,7 +62,7 @@ pub view Mix(area: Area) {
 
 view MixRow(area: Area, species: Species, planting: Planting?) {
   parts = area.parts_of(species)
-  is_exact = area.exact_of(species.id) is not none
+  exact = area.exact_of(species.id)
 
   <li>
     <div class="who">
@@ -76,7 +75,7 @@ view MixRow(area: Area, species: Species, planting: Planting?) {
       <Slider
         aria-label="Share of {species.name}"
         parts={parts}
-        disabled={is_exact}
+        disabled={exact is not none}
         on.slide={state.drag(plan => plan.change_area(area.id, it => it.mix[species.id] = value))}
         on.stop={state.end_drag()}
         on.abandon={state.abandon_drag()}
@@ -86,11 +85,20 @@ view MixRow(area: Area, species: Species, planting: Planting?) {
         <NumberInput
           label="Parts of {species.name}"
           number={parts}
-          disabled={is_exact}
+          disabled={exact is not none}
           on.enter={set_parts(area, species, value)}
         />
       </label>
-      <label class="exact"><span>"Exactly"</span><ExactInput area={area} species={species}/></label>
+      <label class="exact">
+        <span>"Exactly"</span>
+        <EntryInput
+          aria-label="Exactly how many {species.name}"
+          inputmode="numeric"
+          shown={exact.map(it => "{it}") else ""}
+          parse={read_exact}
+          on.enter={set_exact(area, species, value)}
+        />
+      </label>
       spots = planting?.spots_of(species.id) else 0
       <span class="plants">
         <b>{count(spots, "plant", "plants")}</b>
@@ -107,25 +115,6 @@ view MixRow(area: Area, species: Species, planting: Planting?) {
       <Icon name={icons.x}/>
     </button>
   </li>
-}
-
-// It's taken at Enter or on leaving. If it's refused, the old entry comes back.
-view ExactInput(area: Area, species: Species) {
-  fn enter(typed: Str) {
-    exact = read_exact(typed) catch refused {
-      toasts.show("An exact number {refused.reason}.", kind: :error, duration: 8s)
-      return
-    }
-
-    set_exact(area, species, exact)
-  }
-
-  <input
-    aria-label="Exactly how many {species.name}"
-    inputmode="numeric"
-    value={area.exact_of(species.id).map(it => "{it}") else ""}
-    on.change={enter(value)}
-  />
 }
 
 // Unsuited species are listed last and can't be picked, so that it's clear why they aren't offered.

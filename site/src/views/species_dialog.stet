@@ -40,13 +40,13 @@ pub view SpeciesDialog(subject: Subject, on.close) {
 
   fn save() {
     if @is_stale { return }
-    tray_size = read_number<TraySize>(@typed_tray_size) catch refused {
-      @problem = "The tray size {refused.reason}."
+    tray_size = read_number<TraySize>(@typed_tray_size, "The tray size") catch refused {
+      @problem = refused.message
       return
     }
 
-    price = read_number<Price>(@typed_price) catch refused {
-      @problem = "The price {refused.reason}."
+    price = read_number<Price>(@typed_price, "The price") catch refused {
+      @problem = refused.message
       return
     }
 
