@@ -27,10 +27,9 @@ pub data Area {
   // when it stops suiting the ground, so that its share comes back if that's changed again.
   mix: Map<Int, Parts> = Map(),
   // The dead that have been counted, by species' id. A count stays, whatever later edits do to the
-  // number planted. It's none in place of empty, so that a plan without counts is saved as it
-  // always was.
+  // number planted.
   counts: Map<(Int, Counting), Dead>? = none,
-  // The spots asked for in place of a share, by species' id. It's none in place of empty too.
+  // The spots asked for in place of a share, by species' id.
   exact: Map<Int, Exact>? = none,
 }
 
@@ -71,19 +70,24 @@ pub fn Area.set_exact(edit self, species_id: Int, exact: Exact?) {
   claim if @mix.has(species_id) { @exact_of(species_id) == exact }
   claim every id: Int { id == species_id or @exact_of(id) == old @exact_of(id) }
 
-  var numbers = @exact.take() else Map<Int, Exact>()
-  if exact is some(number) {
-    numbers[species_id] = number
-  } else {
-    _ = numbers.swap_remove(species_id)
-  }
+  set_or_clear(edit @exact, species_id, exact)
+}
 
-  if not numbers.is_empty() { @exact = numbers }
+// An exact number outlasts every edit to the mix but these three. A species that's put in starts
+// with none, though a file may have had one for it.
+pub fn Area.put_in(edit self, species_id: Int, parts: Parts) {
+  @mix[species_id] = parts
+  @set_exact(species_id, none)
 }
 
 pub fn Area.take_out(edit self, species_id: Int) {
   @mix.retain((id, _) => id != species_id)
   @set_exact(species_id, none)
+}
+
+pub fn Area.replace_mix(edit self, take mix: Map<Int, Parts>) {
+  @mix = mix
+  @exact = none
 }
 
 // Returns none if the species is uncounted.
@@ -107,14 +111,7 @@ pub fn Area.set_dead(edit self, species_id: Int, counting: Counting, dead: Dead?
     }
   }
 
-  var counts = @counts.take() else Map<(Int, Counting), Dead>()
-  if dead is some(number) {
-    counts[(species_id, counting)] = number
-  } else {
-    _ = counts.swap_remove((species_id, counting))
-  }
-
-  if not counts.is_empty() { @counts = counts }
+  set_or_clear(edit @counts, (species_id, counting), dead)
 }
 
 pub fn Area.counted_ids(self) -> List<Int> {
@@ -138,4 +135,13 @@ pub fn Area.forget(edit self, species_id: Int) {
 
   @take_out(species_id)
   for counting in Counting.all { @set_dead(species_id, counting, none) }
+}
+
+// A map that's left empty becomes none, so that it's left out of the saved plan, and clearing the
+// last entry gives just the area that never had one.
+fn set_or_clear<K: Key + Copy + Owned, V: Copy + Owned>(edit map: Map<K, V>?, key: K, value: V?) {
+  var entries = map.take() else Map<K, V>()
+  if value is some(given) { entries[key] = given } else { _ = entries.swap_remove(key) }
+
+  if not entries.is_empty() { map = entries }
 }

@@ -31,7 +31,7 @@ pub view Mix(area: Area) {
 
   fn use_suggested() {
     mix = copy @suggested
-    state.change_area(area.id, it => it = Area { ..it, mix, exact: none })
+    state.change_area(area.id, it => it.replace_mix(mix))
   }
 
   <header class="sheet-head mix-head">
@@ -127,12 +127,7 @@ view SpeciesPicker(area: Area) {
 
   fn pick(species: Species) {
     @typed = ""
-    state.change_area(area.id, it => {
-      it.mix[species.id] = first_parts
-
-      // A file may have had a number for it, which wasn't shown.
-      it.set_exact(species.id, none)
-    })
+    state.change_area(area.id, it => it.put_in(species.id, first_parts))
   }
 
   <div class="picker screen-only">
