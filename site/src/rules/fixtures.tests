@@ -1,8 +1,10 @@
 // A small site whose figures can be worked out by hand.
 import json
+import ./allocation { Allocation }
 import ./area { Area, Parts }
 import ./plan { Plan }
-import ./species { Species }
+import ./planting { Planting, plant }
+import ./species { Species, Year }
 
 pub const sedge = Species {
   id: 1,
@@ -62,6 +64,14 @@ pub fn bank() -> Area {
     has_mulch: true,
     mix: mix([(manuka, 70), (mahoe, 30)]),
   }
+}
+
+pub fn planted(area: Area) -> Planting {
+  plant(area, three_species) else panic("the area has a species that suits it")
+}
+
+pub fn by_year(allocation: Allocation) -> List<Int> {
+  Year.all.map(year => allocation.plants(year))
 }
 
 pub fn small_plan() -> Plan {

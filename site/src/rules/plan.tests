@@ -1,5 +1,6 @@
 import json
 import ./fixtures { bank, edge, mahoe, manuka, three_species }
+import ./shelter
 import ./species { Ground }
 import ./starters { empty_plan, example_plan, new_area, suggested_mix }
 
@@ -93,7 +94,7 @@ test "each suggested mix adds up to 100, and has enough shelter" {
   var plan = empty_plan("New")
   for ground in Ground.all { plan.add_area(new_area(ground, plan)) }
   expect plan.areas.map(area => area.mix.values().sum()) == [100, 100, 100]
-  expect plan.order().plantings.map(it => it.is_short_of_shelter()) == [false, false, false]
+  expect plan.order().plantings.map(it => shelter.is_short(it)) == [false, false, false]
 }
 
 test "a species that's been marked as unsuited isn't suggested" {

@@ -7,6 +7,7 @@ import ./rates { Rates }
 import ./species { Counting, Form, Ground, Nzd, Species, Year }
 import ./budget
 import ./requests
+import ./shelter
 import ./tally
 
 // The seeds from 0 up to this are tried on every run.
@@ -177,8 +178,8 @@ test "the fixed seeds reach each of the odd cases" {
   expect orders.any(it => it.unplanted.size > 1)
   expect orders.any(it => it.assigned(:second) > 0 and it.trays(:second) == 0)
   expect plantings.any(it => it.area.spots() == 0)
-  expect orders.any(order => order.plantings.count(it => it.is_short_of_shelter()) > 1)
-  expect plantings.any(it => it.waiting_spots() > 0 and not it.is_short_of_shelter())
+  expect orders.any(order => order.plantings.count(it => shelter.is_short(it)) > 1)
+  expect plantings.any(it => shelter.waiting_spots(it) > 0 and not shelter.is_short(it))
   expect allocations.any(it => it.year == :first and it.spots > 0 and it.species.form == :sedge)
   expect allocations.any(it => it.year == :third and it.spots == 0)
   expect allocations.any(it => it.year == :third and it.spots >= 1000)

@@ -1,6 +1,7 @@
 // What an area needs besides its plants: guards, mulch and people's time.
+import ./allocation { Allocation }
 import ./area { Area }
-import ./planting { Allocation, Planting }
+import ./planting { Planting }
 import ./rates { Rates }
 import ./species { Year }
 

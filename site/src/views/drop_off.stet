@@ -1,7 +1,9 @@
 // What to unload at each area on a year's planting day.
 import icons { Icon }
 import extra/data_table
-import ../rules/planting { Allocation, Planting }
+import ../rules/allocation { Allocation }
+import ../rules/planting { Planting }
+import ../rules/shelter
 import ../rules/species { Ground, Species, Year }
 import ../rules/supplies
 import ../state
@@ -37,7 +39,7 @@ pub view DropOff() {
 
 view Docket(planting: Planting) {
   (area, rates) = (planting.area, state.plan.rates)
-  timing = if planting.is_short_of_shelter() { "during" } else { "once there's shelter, in" }
+  timing = if shelter.is_short(planting) { "during" } else { "once there's shelter, in" }
 
   <article id="docket-{area.id}" class="docket">
     <header>
@@ -62,7 +64,7 @@ view Docket(planting: Planting) {
       </div>
     </dl>
     <PlantList planting={planting}/>
-    for waiting in planting.waiting(@year) key waiting.species.id {
+    for waiting in shelter.waiting(planting, @year) key waiting.species.id {
       <p class="waiting">
         <Icon name={icons.hourglass}/>
         "Leave {count(waiting.spots, "spot", "spots")} open for {waiting.species.name}, which goes in {timing} year {waiting.year.number}."

@@ -1,5 +1,6 @@
 // Lays out the picture of the stream bank. It's an impression of the mixes, and not a map.
-import ../rules/planting { Allocation, Planting }
+import ../rules/allocation { Allocation }
+import ../rules/planting { Planting }
 import ../rules/shares { apportion }
 import ../rules/species { Form }
 

@@ -4,6 +4,7 @@ import ../rules/area { Area }
 import ../rules/order { Order }
 import ../rules/planting { Planting }
 import ../rules/requests { Request }
+import ../rules/shelter
 import ../rules/species { Species }
 import ../rules/tally { Loss, Tally }
 import ../state
@@ -30,7 +31,7 @@ fn in_order(order: Order, catalogue: [Species], counted: [Tally]) -> List<Warnin
     }
 
     if planting.area.spots() == 0 { found.push(no_spots(planting.area)) }
-    if planting.is_short_of_shelter() { found.push(short_of_shelter(planting)) }
+    if shelter.is_short(planting) { found.push(short_of_shelter(planting)) }
   }
 
   found + counted.flat_map(tally => tally.rows.filter_map(row => overcount(tally, row)))
@@ -79,8 +80,8 @@ fn no_spots(area: Area) -> Warning {
 }
 
 fn short_of_shelter(planting: Planting) -> Warning {
-  tall = count(planting.nurse_plants(), "tall plant", "tall plants")
-  shortfall = "year 1 has {tall} to shelter {planting.waiting_spots().with_commas()}"
+  tall = count(shelter.tall_plants(planting), "tall plant", "tall plants")
+  shortfall = "year 1 has {tall} to shelter {shelter.waiting_spots(planting).with_commas()}"
   text = "{planting.area.name} may have too little shelter: {shortfall}."
   Warning {
     id: "shelter {planting.area.id}",
