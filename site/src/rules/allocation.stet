@@ -8,9 +8,12 @@ pub data Allocation {
   spots: Int,
   year: Year,
   loss_percent: Percent,
-  dead_before_second: Dead? = none,
-  dead_before_third: Dead? = none,
+  // There's one for each Counting, in order.
+  counts: [Dead?; 2] = [none, none],
 } where spots >= 0
+
+// Returns none if the species is uncounted.
+pub fn Allocation.dead(self, counting: Counting) -> Dead? { @counts[Int(counting)] }
 
 // The plants that a year should bring: one for each spot in the allocation's own year, and after
 // that, one for each that was counted dead, or else for each of the year before's that's expected
@@ -20,12 +23,12 @@ pub spec fn Allocation.scheduled(self, year: Year) -> Int {
 
   claim result >= 0
 
-  counted = if year == :second { @dead_before_second } else { @dead_before_third }
+  counted = @dead(if year == :second { :before_second } else { :before_third })
   match year.number - @year.number {
     0 => @spots
     1 => replaced(counted, @spots, lost_from(@spots, @loss_percent))
     2 => {
-      in_second = replaced(@dead_before_second, @spots, lost_from(@spots, @loss_percent))
+      in_second = replaced(@dead(:before_second), @spots, lost_from(@spots, @loss_percent))
       replaced(counted, @spots, lost_from(in_second, @loss_percent))
     }
     else => 0
@@ -66,8 +69,13 @@ pub fn Allocation.expected_losses(self, counting: Counting) -> Int {
 
   lost_in_first = losses(@new_plants(:first), @loss_percent)
   if counting == :before_second { return lost_in_first }
-  replaced_in_second = min(@dead_before_second else lost_in_first, @planted_before(:second))
-  losses(@new_plants(:second) + replaced_in_second, @loss_percent)
+  losses(@new_plants(:second) + @to_replace(:before_second, lost_in_first), @loss_percent)
+}
+
+// A count takes the place of the expected losses. An edit since then may have left fewer planted
+// than were counted dead.
+fn Allocation.to_replace(self, counting: Counting, expected: Int) -> Int {
+  min(@dead(counting) else expected, @planted_before(counting.year))
 }
 
 // The plants that take the place of those lost since the year before.
@@ -78,14 +86,8 @@ pub fn Allocation.replacements(self, year: Year) -> Int {
   // Whatever was counted, nothing is replaced that earlier years' lists didn't bring.
   claim result <= Year.all.sum(it => if it.number < year.number { @new_plants(it) } else { 0 })
 
-  lost = match year {
-    :first => 0
-    :second => @dead_before_second else @expected_losses(:before_second)
-    :third => @dead_before_third else @expected_losses(:before_third)
-  }
-
-  // An edit since the count may have left fewer planted than were counted dead.
-  min(lost, @planted_before(year))
+  counting = year.counting_before() else return 0
+  @to_replace(counting, @expected_losses(counting))
 }
 
 pub fn Allocation.plants(self, year: Year) -> Int {
@@ -101,10 +103,10 @@ pub fn Allocation.plants(self, year: Year) -> Int {
 pub spec fn Allocation.foreseen(self, year: Year) -> Int {
   claim result >= 0
 
-  uncounted = Allocation { ..self, dead_before_second: none, dead_before_third: none }
+  uncounted = Allocation { ..self, counts: [none, none] }
   match year {
     :first => uncounted.scheduled(:second) + uncounted.scheduled(:third)
-    :second => Allocation { ..self, dead_before_third: none }.scheduled(:third)
+    :second => Allocation { ..self, counts: [@dead(:before_second), none] }.scheduled(:third)
     :third => 0
   }
 }

@@ -2,7 +2,7 @@
 import ./allocation { Allocation }
 import ./area { Area }
 import ./shares { Wish, apportion, is_fair, parts_in_use, rest_of, share_out }
-import ./species { Species, Year }
+import ./species { Counting, Species, Year }
 
 // An area with every spot filled. Only `plant` can make one.
 pub type Planting { pub readonly area: Area, pub readonly allocations: List<Allocation> }
@@ -18,8 +18,7 @@ pub type Planting { pub readonly area: Area, pub readonly allocations: List<Allo
   claim every it in @allocations { it.loss_percent == @area.loss_percent }
   // Every species has the counts that were made of it in this area.
   claim every it in @allocations {
-    it.dead_before_second == @area.dead(it.species.id, :before_second)
-      and it.dead_before_third == @area.dead(it.species.id, :before_third)
+    every counting: Counting { it.dead(counting) == @area.dead(it.species.id, counting) }
   }
 
 pub spec fn is_wanted(species: Species, area: Area) -> Bool {
@@ -94,8 +93,7 @@ pub fn plant(area: Area, catalogue: [Species]) -> Planting? {
       spots: spots[at],
       year,
       loss_percent: area.loss_percent,
-      dead_before_second: area.dead(species.id, :before_second),
-      dead_before_third: area.dead(species.id, :before_third),
+      counts: [area.dead(species.id, :before_second), area.dead(species.id, :before_third)],
     })
   }
 

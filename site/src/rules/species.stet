@@ -24,6 +24,13 @@ pub table Counting | year: Year {
   before_third     | :third
 }
 
+// Returns none for year 1, before which there's nothing to count.
+pub table Year.counting_before(self) -> Counting? {
+  :first  => none
+  :second => :before_second
+  :third  => :before_third
+}
+
 // The shape that a plant grows into. Sedges and grasses stay too low to shelter a young tree.
 pub table Form | label: Str             | gives_shelter: Bool {
   sedge        | "Sedge or grass"       | false

@@ -64,6 +64,6 @@ proof fn uncounted_area_is_foreseen(planting: Planting, id: Int) {
   claim planting.foreseen_of(id, :second) == planting.listed_of(id, :third)
 
   prove every it in planting.allocations {
-    it.dead_before_second is none and it.dead_before_third is none
+    it.dead(:before_second) is none and it.dead(:before_third) is none
   }
 }
