@@ -5,7 +5,7 @@ import ./plan_store { plan_store }
 import ./refusals
 import ./rules/area { Area }
 import ./rules/plan { Plan }
-import ./rules/planted
+import ./rules/planted_years
 import ./rules/species { Species }
 import ./rules/starters
 import ./rules/tally
@@ -26,7 +26,7 @@ fn notice_for(kind: StepKind, step: Step) -> Text? {
 }
 
 fn planted_year_notice(step: Step) -> Text? {
-  year = try planted.changed_year(step.before, step.after)
+  year = try planted_years.earliest_changed(step.before, step.after)
   "That changes year {year.number}, which has been planted."
 }
 

@@ -145,7 +145,8 @@ pub proof fn every_plant_is_dropped_off_or_spare(order: Order, purchase: Purchas
       + years.sum(year => purchase.batch(year).spare)
 }
 
-// Without counts, a year foresees just what the later ones plant, so it holds what it always did.
+// A year holds leftovers for what it expects later years to need. If no dead are ever counted,
+// that's just what those years do plant.
 pub proof fn without_counts_every_need_is_foreseen(order: Order, purchase: Purchase) {
   require order.purchases.has(purchase) and order.plantings.all(it => it.area.counts is none)
 

@@ -6,7 +6,7 @@ import ./species { Counting, Species, Year }
 
 // An area with every spot filled. Only `plant` can make one.
 pub type Planting { pub readonly area: Area, pub readonly allocations: List<Allocation> }
-  // The species' counts add up exactly to the area's spots.
+  // The species' spots add up exactly to the area's.
   claim @allocations.sum(it => it.spots) == @area.spots()
   // No species is on ground that it isn't marked as suiting.
   claim every it in @allocations { it.species.grounds.has(@area.ground) }

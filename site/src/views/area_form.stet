@@ -5,7 +5,6 @@ import ../rules/area { Area }
 import ../rules/species { Ground }
 import ../state
 import ./field { NumberField, Switch }
-import ./words { count }
 
 pub view AreaForm(area: Area) {
   fn change(make_change: pure fn(edit Area)) { state.change_area(area.id, make_change) }
@@ -45,7 +44,7 @@ pub view AreaForm(area: Area) {
     <NumberField
       label="Spacing"
       unit="m"
-      hint="Gives {count(area.spots(), "planting spot", "planting spots")}"
+      hint="Gives {area.spots().with_noun("planting spot")}"
       number={area.spacing}
       on.enter={change(it => it.spacing = value)}
     />

@@ -6,7 +6,6 @@ import ../state
 import ./foliage { Foliage }
 import ./marks { colour_of }
 import ./scene { Specimen, Strip }
-import ./words { count }
 
 const grown_year = 10
 
@@ -21,11 +20,11 @@ live caption = match Year.all.first_where(it => it.number == @year) {
   some(season) => {
     allocations = state.order.plantings.flat_map(it => it.allocations)
     waiting = allocations.sum(it => if it.year.number > @year { it.spots } else { 0 })
-    planted = "{count(state.order.assigned(season), "plant", "plants")} to put in"
+    planted = "{state.order.assigned(season).with_noun("plant")} to put in"
     if waiting == 0 {
       "{planted}."
     } else {
-      "{planted}, and {count(waiting, "flagged spot", "flagged spots")} waiting for shelter."
+      "{planted}, and {waiting.with_noun("flagged spot")} waiting for shelter."
     }
   }
 }

@@ -29,8 +29,8 @@ fn money_line(label: Str, amounts: List<Nzd>, weight: Weight = :item) -> Line {
   line(label, (amounts + [amounts.sum()]).map(dollars), weight)
 }
 
-fn count_line(label: Str, counts: List<Int>, weight: Weight = :item) -> Line {
-  line(label, (counts + [counts.sum()]).map(it => it.with_commas()), weight)
+fn number_line(label: Str, numbers: List<Int>, weight: Weight = :item) -> Line {
+  line(label, (numbers + [numbers.sum()]).map(it => it.with_commas()), weight)
 }
 
 pub fn cost_lines(order: Order, rates: Rates) -> List<Line> {
@@ -56,28 +56,28 @@ pub fn quantity_lines(order: Order, rates: Rates) -> List<Line> {
   allocations = order.plantings.flat_map(it => it.allocations)
   mulch = Year.all.map(year => budget.mulch(order, year, rates))
   var lines: List<Line> = [
-    count_line(
+    number_line(
       "Plants for new spots",
       Year.all.map(year => allocations.sum(it => it.new_plants(year))),
     ),
-    count_line(
+    number_line(
       "Replacements for losses",
       Year.all.map(year => allocations.sum(it => it.replacements(year))),
     ),
-    count_line("Spare plants", Year.all.map(year => order.spare(year))),
+    number_line("Spare plants", Year.all.map(year => order.spare(year))),
   ]
   if Year.all.any(year => order.held_over(year) > 0) {
     lines.push(
-      count_line("Held over for a later year", Year.all.map(year => order.held_over(year)))
+      number_line("Held over for a later year", Year.all.map(year => order.held_over(year)))
     )
     lines.push(
-      count_line("Less those held from last year", Year.all.map(year => -order.in_hand(year)))
+      number_line("Less those held from last year", Year.all.map(year => -order.in_hand(year)))
     )
   }
 
   lines + [
-    count_line("Plants ordered", Year.all.map(year => order.ordered(year)), weight: :sum),
-    count_line("Guards", Year.all.map(year => budget.guards(order, year))),
+    number_line("Plants ordered", Year.all.map(year => order.ordered(year)), weight: :sum),
+    number_line("Guards", Year.all.map(year => budget.guards(order, year))),
     line("Mulch", (mulch + [mulch.sum()]).map(it => "{it} m³"), :item),
   ]
 }
@@ -85,10 +85,13 @@ pub fn quantity_lines(order: Order, rates: Rates) -> List<Line> {
 pub fn work_lines(order: Order, rates: Rates) -> List<Line> {
   years = Year.all.map(year => budget.work(order, year, rates))
   [
-    count_line("Hours to plant, guard and mulch", years.map(it => it.planting_hours)),
-    count_line("Hours to weed", years.map(it => it.weeding_hours)),
-    count_line("Volunteer hours", years.map(it => it.hours), weight: :sum),
-    count_line("Planting days, for a crew of {rates.crew_size}", years.map(it => it.planting_days)),
+    number_line("Hours to plant, guard and mulch", years.map(it => it.planting_hours)),
+    number_line("Hours to weed", years.map(it => it.weeding_hours)),
+    number_line("Volunteer hours", years.map(it => it.hours), weight: :sum),
+    number_line(
+      "Planting days, for a crew of {rates.crew_size}",
+      years.map(it => it.planting_days),
+    ),
     money_line("Value in kind, at {dollars(rates.hour_value)} an hour", years.map(it => it.value)),
   ]
 }

@@ -30,8 +30,8 @@
 
 .waiting { display: flex; align-items: center; gap: 0.5rem; margin: 0.75rem 0 0; color: var(--warning); font-size: 0.93em; }
 
-.tally h4 { margin: 1rem 0 0.5rem; }
-.tally ul { margin: 0; padding: 0; list-style: none; line-height: 1.8; }
+.leftover-list h4 { margin: 1rem 0 0.5rem; }
+.leftover-list ul { margin: 0; padding: 0; list-style: none; line-height: 1.8; }
 
 @media print {
   .dockets { display: block; }

@@ -10,7 +10,7 @@ import ../state
 import ./marks { GroundIcon, SpeciesName }
 import ./tables { number_column, positions, text_column, whole_table }
 import ./warnings { DropOffWarnings }
-import ./words { count }
+import ./words
 
 var year = Year.first
 
@@ -67,7 +67,7 @@ view Docket(planting: Planting) {
     for waiting in shelter.waiting(planting, @year) key waiting.species.id {
       <p class="waiting">
         <Icon name={icons.hourglass}/>
-        "Leave {count(waiting.spots, "spot", "spots")} open for {waiting.species.name}, which goes in {timing} year {waiting.year.number}."
+        "Leave {waiting.spots.with_noun("spot")} open for {waiting.species.name}, which goes in {timing} year {waiting.year.number}."
       </p>
     }
   </article>
@@ -110,16 +110,16 @@ view Leftovers() {
 
   <article class="docket leftovers">
     <h3>"Left on the trailer"</h3>
-    <Tally
+    <LeftoverList
       id="spare"
       title="Spare"
-      counts={purchases.map(it => (copy it.species, it.batch(@year).spare))}
+      leftovers={purchases.map(it => (copy it.species, it.batch(@year).spare))}
     />
     if state.plan.holds_leftovers {
-      <Tally
+      <LeftoverList
         id="held"
         title="To pot on for later years"
-        counts={purchases.map(it => (copy it.species, it.batch(@year).held_over))}
+        leftovers={purchases.map(it => (copy it.species, it.batch(@year).held_over))}
       />
     }
   </article>
@@ -131,11 +131,11 @@ fn grounds_of(species: Species) -> Text {
 }
 
 // Each species' grounds are named, so that nobody uses up a leftover in the wrong place.
-view Tally(id: HtmlName, title: Str, counts: List<(Species, Int)>) {
-  <div id={id} class="tally">
-    <h4>"{title}: {count(counts.sum(it => it.1), "plant", "plants")}"</h4>
+view LeftoverList(id: HtmlName, title: Str, leftovers: List<(Species, Int)>) {
+  <div id={id} class="leftover-list">
+    <h4>"{title}: {leftovers.sum(it => it.1).with_noun("plant")}"</h4>
     <ul>
-      for at, (species, plants) in counts if plants > 0 key at {
+      for at, (species, plants) in leftovers if plants > 0 key at {
         <li>
           <b>{plants.with_commas()}</b>
           " {species.name} "

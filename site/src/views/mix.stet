@@ -12,7 +12,7 @@ import ./field { EntryInput, NumberInput }
 import ./marks { SpeciesName }
 import ./slider { Slider }
 import ./warnings { MixWarnings }
-import ./words { count }
+import ./words
 
 // The parts that a species has when it's first added.
 const first_parts = 10
@@ -52,8 +52,8 @@ pub view Mix(area: Area) {
     <SpeciesPicker area={area}/>
     if @planting is some(planting) {
       <b class="filled">
-        "{count(planting.allocations.sum(it => it.spots), "plant", "plants")} for "
-        {count(area.spots(), "spot", "spots")}
+        "{planting.allocations.sum(it => it.spots).with_noun("plant")} for "
+        {area.spots().with_noun("spot")}
       </b>
     }
   </footer>
@@ -101,7 +101,7 @@ view MixRow(area: Area, species: Species, planting: Planting?) {
       </label>
       spots = planting?.spots_of(species.id) else 0
       <span class="plants">
-        <b>{count(spots, "plant", "plants")}</b>
+        <b>{spots.with_noun("plant")}</b>
         <small>{words.percent(spots, area.spots())}</small>
       </span>
     } else {

@@ -10,7 +10,7 @@ import ./marks { SpeciesName, colour_of }
 import ./nursery_lines
 import ./tables { number_column, positions, text_column, whole_table }
 import ./warnings
-import ./words { count, dollars }
+import ./words { dollars }
 
 // It's none for all the years.
 pub var chosen_year: Year? = none
@@ -105,8 +105,8 @@ view YearOrder(year: Year, purchases: List<Purchase>, empty: Str, ...section) {
     <header>
       <h3>"Year {year.number}"</h3>
       <p>
-        "{count(purchases.sum(it => it.batch(year).trays), "tray", "trays")} · "
-        "{count(purchases.sum(it => it.batch(year).ordered), "plant", "plants")} · "
+        "{purchases.sum(it => it.batch(year).trays).with_noun("tray")} · "
+        "{purchases.sum(it => it.batch(year).ordered).with_noun("plant")} · "
         "{purchases.sum(it => it.batch(year).spare).with_commas()} spare · "
         <b>{dollars(purchases.sum(it => it.cost(year)))}</b>
       </p>

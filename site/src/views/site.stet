@@ -8,7 +8,6 @@ import ./area_form { AreaForm }
 import ./bank { Bank }
 import ./marks { GroundIcon, MixBar }
 import ./mix { Mix }
-import ./words { count }
 
 var chosen_id: Int? = none
 
@@ -66,7 +65,7 @@ view AreaCard(area: Area) {
     <GroundIcon ground={area.ground}/>
     <b>{area.name}</b>
     <small>
-      "{area.ground.label} · {area.square_metres.with_commas()} m² · {count(area.spots(), "spot", "spots")}"
+      "{area.ground.label} · {area.square_metres.with_commas()} m² · {area.spots().with_noun("spot")}"
     </small>
     <span class="shares">
       if state.order.planting_of(area.id) is some(planting) {

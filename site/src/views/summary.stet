@@ -4,7 +4,7 @@ import ../rules/budget
 import ../rules/species { Year }
 import ../state
 import ./plan_menu
-import ./words { count, dollars }
+import ./words { dollars }
 
 live cost = budget.three_year_cost(state.order, state.plan.rates)
 live work = Year.all.map(year => budget.work(state.order, year, state.plan.rates))
@@ -26,7 +26,7 @@ pub view Summary(prints_figures: Bool) {
         </button>
       </div>
       <span class="muted" class.screen-only={not prints_figures}>
-        "{count(order.spots(), "planting spot", "planting spots")} on "
+        "{order.spots().with_noun("planting spot")} on "
         "{order.square_metres().with_commas()} m²"
       </span>
       if state.is_example {
@@ -46,12 +46,12 @@ pub view Summary(prints_figures: Bool) {
       <div>
         <dt>"Plants to order"</dt>
         <dd>{Year.all.sum(year => order.ordered(year)).with_commas()}</dd>
-        <dd>"in {count(Year.all.sum(year => order.trays(year)), "tray", "trays")}"</dd>
+        <dd>"in {Year.all.sum(year => order.trays(year)).with_noun("tray")}"</dd>
       </div>
       <div>
         <dt>"Volunteer hours"</dt>
         <dd>{@work.sum(it => it.hours).with_commas()}</dd>
-        <dd>{count(@work.sum(it => it.planting_days), "planting day", "planting days")}</dd>
+        <dd>{@work.sum(it => it.planting_days).with_noun("planting day")}</dd>
       </div>
     </dl>
   </header>

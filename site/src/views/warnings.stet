@@ -8,7 +8,6 @@ import ../rules/shelter
 import ../rules/species { Species }
 import ../rules/tally { Loss, Tally }
 import ../state
-import ./words { count }
 
 // A fault in one area. It appears in just the places that it has a wording for.
 data Warning {
@@ -50,7 +49,7 @@ fn left_out(area: Area) -> Warning {
 }
 
 fn missed_number(area: Area, request: Request) -> Warning {
-  spots = count(area.spots(), "spot", "spots")
+  spots = area.spots().with_noun("spot")
   cause = if not request.species.suits(area.ground) {
     "that species is unsuited to {area.ground.name} ground"
   } else if request.given < request.asked {
@@ -80,7 +79,7 @@ fn no_spots(area: Area) -> Warning {
 }
 
 fn short_of_shelter(planting: Planting) -> Warning {
-  tall = count(shelter.tall_plants(planting), "tall plant", "tall plants")
+  tall = shelter.tall_plants(planting).with_noun("tall plant")
   shortfall = "year 1 has {tall} to shelter {shelter.waiting_spots(planting).with_commas()}"
   text = "{planting.area.name} may have too little shelter: {shortfall}."
   Warning {

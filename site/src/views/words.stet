@@ -5,10 +5,6 @@ pub fn dollars(amount: Nzd) -> Text {
   "${(amount.units / 100).with_commas()}.{(amount.units % 100).zero_pad(2)}"
 }
 
-pub fn count(number: Int, one: Str, many: Str) -> Text {
-  "{number.with_commas()} {if number == 1 { one } else { many }}"
-}
-
 // As in "a, b and c".
 pub fn listed(items: [Text]) -> Text {
   last = items.size - 1
@@ -31,14 +27,14 @@ pub fn hours_and_minutes(total: Int) -> Text {
 pub fn trays_and_loose(plants: Int, tray_size: TraySize) -> Text {
   match (plants / tray_size, plants % tray_size) {
     (0, loose) => "{loose} loose"
-    (trays, 0) => count(trays, "tray", "trays")
-    (trays, loose) => "{count(trays, "tray", "trays")} + {loose}"
+    (trays, 0) => trays.with_noun("tray")
+    (trays, loose) => "{trays.with_noun("tray")} + {loose}"
   }
 }
 
 expect hours_and_minutes(45) == "45 min" and trays_and_loose(48, 24) == "2 trays"
 expect dollars(1234567.05) == "$1,234,567.05"
-expect count(1, "tray", "trays") == "1 tray" and count(1200, "tray", "trays") == "1,200 trays"
+expect trays_and_loose(24, 24) == "1 tray" and trays_and_loose(1200, 1) == "1,200 trays"
 
 expect [percent(1, 8), percent(1, 200), percent(1, 201), percent(2, 3)]
   == ["13%", "1%", "0%", "67%"]

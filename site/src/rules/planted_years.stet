@@ -70,7 +70,7 @@ fn keeps_plants(a: Order, b: Order, year: Year) -> Bool {
 }
 
 // The earliest planted year whose plants an edit changes, going by the counts before the edit.
-pub fn changed_year(before: Plan, after: Plan) -> Year? {
+pub fn earliest_changed(before: Plan, after: Plan) -> Year? {
   // No planted year is changed unless it's named, or an earlier one is.
   claim every year: Year {
     not is_planted(before, year)
