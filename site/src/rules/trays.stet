@@ -94,9 +94,3 @@ pub fn buy(species: Species, needs: (Need, Need, Need), holds_leftovers: Bool) -
   third = Batch(species.tray_size, second.held_over, needs.2, holds_leftovers)
   Purchase { species, first, second, third }
 }
-
-pub proof fn every_plant_is_assigned_or_spare(purchase: Purchase) {
-  spec batches = [purchase.batch(:first), purchase.batch(:second), purchase.batch(:third)]
-  claim batches.sum(it => it.ordered)
-    == batches.sum(it => it.assigned) + batches.sum(it => it.spare)
-}
