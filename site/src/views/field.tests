@@ -38,3 +38,15 @@ test "a refusal leaves the field and the cost as they were, and says why for eig
   wait(2s)
   expect notices(tab) == []
 }
+
+test "a refusal goes by the latest figures, though they changed while its field was showing" {
+  tab = open_and_enter(:parts, "20")
+  enter(tab, Field.parts.label, "101")
+  expect notices(tab) == ["Parts of Kōwhai must be a whole number from 0 to 100, so it's still 20."]
+  wait(9s)
+  enter(tab, Field.exact.label, "24")
+  enter(tab, Field.exact.label, "12")
+  for label in ["Losses", "Undo"] { tab.click(label) }
+  enter(tab, Field.dead.label, "25")
+  expect notices(tab) == ["Only 24 Kōwhai planted in Upper bank."]
+}
